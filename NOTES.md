@@ -1,0 +1,14 @@
+# Notes
+
+## Open questions about the spec
+- **How close is "integrates correctly"?** The spec gives no tolerance. We take 1e-12, measured in the two ways that README.md describes. Rules are found and printed in double precision.
+- **How far in is "strictly inside"?** A point that's 1e-17 from a face lands on it as soon as it's mapped to a real element. We ask that each barycentric coordinate be at least 1e-9.
+- **Which symmetry?** We take the full one: all 6 permutations of a triangle's corners, and all 24 of a tetrahedron's. Rules that have only rotational symmetry, which can be smaller, aren't searched.
+
+## Rules that must always hold
+1. Every weight of an accepted rule is positive.
+2. Every point of an accepted rule is strictly inside the shape.
+3. Groups are kept or removed whole, so the point count is exactly the sum of their sizes.
+4. A removal stands only if every required polynomial still passes. One that's refused leaves the rule as it was.
+5. The history accounts for every point: the starting rule, less the groups removed, is the rule that's printed.
+6. The rule that's printed is the smallest that was found, with the very numbers that were checked.
