@@ -1,0 +1,87 @@
+// The two shapes, and the ways that a group of points can be symmetric in them.
+
+pub table Shape | corners: Int {
+  triangle      | 3
+  tetrahedron   | 4
+}
+
+// Barycentric coordinates, one for each corner. In a triangle, the fourth is 0.
+pub type Coordinates = [F64; 4]
+
+// A kind of group is named for how often its coordinates repeat, so s211 is (a, a, b, c). The
+// pattern says which of a group's values each coordinate takes, and `size` is how many different
+// orders it has.
+pub table Kind | shape: Shape | size: Int | value_count: Int | pattern: Str {
+  s3           | :triangle    | 1         | 1                | "aaa"
+  s21          | :triangle    | 3         | 2                | "aab"
+  s111         | :triangle    | 6         | 3                | "abc"
+  s4           | :tetrahedron | 1         | 1                | "aaaa"
+  s31          | :tetrahedron | 4         | 2                | "aaab"
+  s22          | :tetrahedron | 6         | 2                | "aabb"
+  s211         | :tetrahedron | 12        | 3                | "aabc"
+  s1111        | :tetrahedron | 24        | 4                | "abcd"
+}
+
+// Returns the shape's kinds of group, from the smallest to the largest.
+pub fn Shape.kinds(self) -> List<Kind> { Kind.all.filter(kind => kind.shape == self) }
+
+// Returns which of a group's values goes to this corner, in the group's first point.
+pub fn Kind.value_at(self, corner: Int) -> Int { Int(@pattern[corner] - 'a') }
+
+// Returns every different order of a pattern's letters, which have to be sorted.
+fn orders_of(pattern: Str) -> List<Text> {
+  if pattern.is_empty() { return [""] }
+
+  var orders = List<Text>()
+  for at in 0..pattern.size {
+    if at > 0 and pattern[at] == pattern[at - 1] { continue }
+    for rest in orders_of("{pattern[..at]}{pattern[at + 1..]}") {
+      orders.push("{pattern[at..at + 1]}{rest}")
+    }
+  }
+
+  orders
+}
+
+const orders_by_kind: List<List<Text>> = Kind.all.map(kind => orders_of(kind.pattern))
+
+pub data Point { coordinates: Coordinates, weight: F64 }
+
+// The points that the shape's symmetries carry into each other. They share one weight, which is
+// each point's and not their total. Only the first `kind.value_count` values are used.
+pub data Group { kind: Kind, values: [F64; 4], weight: F64 }
+
+fn Group.coordinates_in(self, order: Str) -> Coordinates {
+  var coordinates = [0.0; 4]
+  for corner, letter in order.bytes { coordinates[corner] = @values[Int(letter - 'a')] }
+  coordinates
+}
+
+// Returns the coordinates of the group's first point.
+pub fn Group.coordinates(self) -> Coordinates { @coordinates_in(@kind.pattern) }
+
+pub fn Group.points(self) -> List<Point> {
+  claim result.size == @kind.size
+  claim every point in result { identical(point.weight, @weight) }
+
+  orders_by_kind[Int(@kind)].map(order => Point {
+    coordinates: @coordinates_in(order),
+    weight: @weight,
+  })
+}
+
+// Scales the values so that each point's coordinates add up to 1.
+pub fn Group.normalize(edit self) {
+  total = @coordinates().sum()
+  for edit value in @values { value /= total }
+}
+
+pub fn point_count(groups: [Group]) -> Int { groups.sum(group => group.kind.size) }
+
+pub fn points_of(groups: [Group]) -> List<Point> {
+  claim result.size == groups.sum(group => group.kind.size)
+
+  var points = List<Point>()
+  for group in groups { points.append(group.points()) }
+  points
+}

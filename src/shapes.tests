@@ -1,0 +1,32 @@
+fn sample(kind: Kind) -> Group { Group { kind, values: [1.0, 2.0, 4.0, 8.0], weight: 0.5 } }
+
+test "a group lists each order of its coordinates" {
+  expect sample(:s21).points().map(point => point.coordinates)
+    == [[1.0, 1.0, 2.0, 0.0], [1.0, 2.0, 1.0, 0.0], [2.0, 1.0, 1.0, 0.0]]
+}
+
+test "a group has as many different points as its kind says" {
+  kind = each(Kind.all)
+  points = sample(kind).points()
+  expect points.size == kind.size
+  expect points.all(point => points.count(other => other == point) == 1)
+  expect Set.of(kind.pattern.bytes).size == kind.value_count
+}
+
+test "swapping two corners carries a group onto itself" {
+  kind = each(Kind.all)
+  points = sample(kind).points()
+  for point in points {
+    for corner in 1..kind.shape.corners {
+      var mirrored = copy point
+      mirrored.coordinates.swap(0, corner)
+      expect points.has(mirrored)
+    }
+  }
+}
+
+test "normalized coordinates add up to 1" {
+  var group = sample(each(Kind.all))
+  group.normalize()
+  expect group.points().all(point => point.coordinates.sum().is_near(1.0, 1e-15))
+}
