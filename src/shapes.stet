@@ -5,6 +5,9 @@ pub table Shape | corners: Int {
   tetrahedron   | 4
 }
 
+// The limit is that of double precision: soon after it, a monomial's integral underflows.
+pub type Degree = Int where 0 <= it <= 500
+
 // Barycentric coordinates, one for each corner. In a triangle, the fourth is 0.
 pub type Coordinates = [F64; 4]
 
