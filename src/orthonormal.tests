@@ -1,0 +1,87 @@
+import math
+import ./published
+
+// Returns the nodes and weights of the Gauss-Legendre rule on [0, 1], by Newton's method.
+fn gauss(count: Size) -> List<(F64, F64)> {
+  List.filled_by(count, index => {
+    var x = (math.pi * (F64(index) + 0.75) / (F64(count) + 0.5)).cos(), derivative = 1.0
+    for _ in 0..20 {
+      var before = 0.0, value = 1.0
+      for n in 0..count {
+        (before, value) = (value, (F64(2 * n + 1) * x * value - F64(n) * before) / F64(n + 1))
+      }
+
+      derivative = F64(count) * (x * value - before) / (x * x - 1.0)
+      x -= value / derivative
+    }
+
+    ((1.0 + x) / 2.0, 1.0 / ((1.0 - x * x) * derivative * derivative))
+  })
+}
+
+// Maps a product of Gauss rules onto the shape. It's exact up to degree 2 * count - 3.
+fn product_rule(shape: Shape, count: Size) -> List<Point> {
+  var points = List<Point>()
+  line = gauss(count)
+  for (x, x_weight) in line {
+    for (v, v_weight) in line {
+      (y, rest) = ((1.0 - x) * v, (1.0 - x) * (1.0 - v))
+      weight = 2.0 * x_weight * v_weight * (1.0 - x)
+      match shape {
+        :triangle => points.push(Point { coordinates: [x, y, rest, 0.0], weight })
+        :tetrahedron => for (w, w_weight) in line {
+          coordinates = [x, y, rest * w, rest * (1.0 - w)]
+          points.push(Point { coordinates, weight: 3.0 * weight * w_weight * rest })
+        }
+      }
+    }
+  }
+
+  points
+}
+
+fn Orthonormal.jets(self, at: Coordinates) -> List<Jet> {
+  var jets = List.filled(@size(), [F64.nan(); 4])
+  @evaluate(at, (number, jet) => { jets[number] = jet })
+  jets
+}
+
+test "the polynomials are orthonormal" {
+  (shape, degree) = each((Shape.triangle, 14), (Shape.tetrahedron, 7))
+  basis = Orthonormal(shape, degree)
+  samples = product_rule(shape, degree + 2).map(at => (at.weight, basis.jets(at.coordinates)))
+  for a in 0..basis.size() {
+    for b in 0..=a {
+      mean = math.sum_of(samples, ((weight, jets)) => weight * jets[a][0] * jets[b][0])
+      expect mean.is_near(if a == b { 1.0 } else { 0.0 }, 1e-12)
+    }
+  }
+}
+
+test "none is missing but those that are odd in a swap" {
+  expect Orthonormal(:triangle, 5).size() == 6 + 4 + 2
+  expect Orthonormal(:tetrahedron, 5).size() == 6 + 2 * 4 + 3 * 2
+}
+
+test "the slopes match finite differences" {
+  (shape, at) =
+    each((Shape.triangle, [0.2, 0.45, 0.35, 0.0]), (Shape.tetrahedron, [0.1, 0.4, 0.2, 0.3]))
+  basis = Orthonormal(shape, 6)
+  for corner in 1..shape.corners {
+    var ahead = copy at, behind = copy at
+    (ahead[0], ahead[corner]) = (at[0] - 1e-6, at[corner] + 1e-6)
+    (behind[0], behind[corner]) = (at[0] + 1e-6, at[corner] - 1e-6)
+    (highs, lows) = (basis.jets(ahead), basis.jets(behind))
+    for number, jet in basis.jets(at) {
+      difference = (highs[number][0] - lows[number][0]) / 2e-6
+      expect difference.is_near(slope(jet, corner) - slope(jet, 0), 1e-6)
+    }
+  }
+}
+
+test "a published rule is exact up to its degree, and no further" {
+  shape = each(Shape.all)
+  errors = Orthonormal(shape, 6).errors(shapes.points_of(published.of_degree_5(shape)))
+  expect errors[..6].all(error => error < 1e-14)
+  expect errors[6] > 0.1
+}
