@@ -38,15 +38,18 @@ fn exact_mean(shape: Shape, exponents: Exponents) -> F64 {
 
 data Monomial { exponents: Exponents, mean: F64 }
 
-pub type Monomials { by_degree: List<List<Monomial>> }
+pub type Monomials { pub readonly degree: Degree, by_degree: List<List<Monomial>> }
+  claim @by_degree.size == @degree + 1
 
 pub fn Monomials.new(shape: Shape, max_degree: Degree) -> Monomials {
+  claim result.degree == max_degree
+
   by_degree = List.filled_by(max_degree + 1, degree => {
     sorted_exponents(shape, degree)
       .map(exponents => Monomial { exponents, mean: exact_mean(shape, exponents) })
   })
 
-  Monomials { by_degree }
+  Monomials { degree: max_degree, by_degree }
 }
 
 // A point's weight, and its coordinates raised to each exponent.
@@ -71,6 +74,8 @@ fn Powers.weighted_value(self, exponents: Exponents) -> F64 {
 
 // Returns the largest relative error among the monomials of each degree, for a symmetric rule.
 pub fn Monomials.errors(self, points: [Point]) -> List<F64> {
+  claim result.size == @degree + 1
+
   powers = points.map(point => Powers(point, @by_degree.size))
   @by_degree.map(monomials => {
     var worst = 0.0

@@ -86,6 +86,8 @@ fn Family.new(shape: Shape, i: Int, j: Int, degree: Degree) -> Family {
 pub type Orthonormal { pub readonly degree: Degree, families: List<Family>, starts: List<Size> }
 
 pub fn Orthonormal.new(shape: Shape, degree: Degree) -> Orthonormal {
+  claim result.degree == degree
+
   var families = List<Family>(), starts: List<Size> = [0]
   for total in 0..=degree {
     if total % 2 == 0 {
@@ -138,6 +140,8 @@ pub fn Orthonormal.estimates(self, points: [Point]) -> List<F64> {
 // For each degree, returns the largest error that a symmetric rule makes on any polynomial of at
 // most that degree whose mean square is 1.
 pub fn Orthonormal.errors(self, points: [Point]) -> List<F64> {
+  claim result.size == @degree + 1
+
   var misses = @estimates(points), errors = List<F64>(), squares = 0.0
   misses[0] -= 1.0
   for degree in 0..=@degree {

@@ -1,0 +1,104 @@
+// What a rule has to meet to be accepted. The search only proposes groups, and `Standard.accept` is
+// the one way to make a Rule of them.
+import ./monomials { Monomials }
+import ./orthonormal { Orthonormal }
+import ./shapes { Coordinates, Degree, Group, Point, Shape }
+
+pub const tolerance = 1e-12
+
+// The least that a barycentric coordinate may be. It's large enough that a point stays inside when
+// it's mapped to a real element and rounded.
+pub const margin = 1e-9
+
+// The polynomials that must integrate correctly.
+pub type Standard {
+  pub readonly shape: Shape,
+  pub readonly degree: Degree,
+  monomials: Monomials,
+  orthonormal: Orthonormal,
+}
+  claim @monomials.degree == @degree and @orthonormal.degree == @degree
+  claim identical(@monomials, Monomials(@shape, @degree))
+  claim identical(@orthonormal, Orthonormal(@shape, @degree))
+
+pub fn Standard.new(shape: Shape, degree: Degree) -> Standard {
+  Standard {
+    shape,
+    degree,
+    monomials: Monomials(shape, degree),
+    orthonormal: Orthonormal(shape, degree),
+  }
+}
+
+// Each list of errors has one for each degree, from 0.
+pub type Rule {
+  pub readonly shape: Shape,
+  pub readonly degree: Degree,
+  pub readonly groups: List<Group>,
+  pub readonly points: List<Point>,
+  pub readonly monomial_errors: List<F64>,
+  pub readonly orthonormal_errors: List<F64>,
+}
+  // Groups are whole.
+  claim identical(@points, shapes.points_of(@groups))
+  claim @points.size == @groups.sum(group => group.kind.size)
+
+  // Weights are positive, and points are strictly inside.
+  claim every point in @points { point.weight > 0.0 }
+  claim every point in @points { is_strictly_inside(@shape, point.coordinates) }
+
+  // The errors are those of these very points, and all of them pass.
+  claim identical(@monomial_errors, Monomials(@shape, @degree).errors(@points))
+  claim identical(@orthonormal_errors, Orthonormal(@shape, @degree).errors(@points))
+  claim @monomial_errors.size == @degree + 1 and @orthonormal_errors.size == @degree + 1
+  claim every error in @monomial_errors { error <= 1e-12 }
+  claim every error in @orthonormal_errors { error <= 1e-12 }
+
+// The test that a simulation code would make, on the x, y and z that it's given.
+spec fn is_strictly_inside(shape: Shape, at: Coordinates) -> Bool {
+  (x, y, z) = (at[1], at[2], at[3])
+  match shape {
+    :triangle => x > 0.0 and y > 0.0 and x + y < 1.0
+    :tetrahedron => x > 0.0 and y > 0.0 and z > 0.0 and x + y + z < 1.0
+  }
+}
+
+fn is_well_inside(shape: Shape, at: Coordinates) -> Bool {
+  claim if result { is_strictly_inside(shape, at) }
+
+  is_fourth_valid = match shape {
+    :triangle => at[3] == 0.0
+    :tetrahedron => margin <= at[3] <= 1.0
+  }
+
+  margin <= at[0] <= 1.0
+    and margin <= at[1] <= 1.0
+    and margin <= at[2] <= 1.0
+    and is_fourth_valid
+    and (at[0] + at[1] + at[2] + at[3] - 1.0).abs() <= 1e-15
+}
+
+fn are_distinct(points: [Point]) -> Bool {
+  Set.of(points.map(point => point.coordinates.map(value => value.bits()))).size == points.size
+}
+
+pub type Flaw = wrong_shape | weight_not_positive | not_inside | repeated_point | inexact
+
+pub fn Standard.accept(self, take groups: List<Group>) -> Rule {
+  claim if succeeds { result.shape == @shape and result.degree == @degree }
+  claim if succeeds { identical(result.groups, old groups) }
+
+  // Each test asks for what's good, so that a NaN fails it.
+  if not groups.all(group => group.kind.shape == @shape) { fail Flaw.wrong_shape }
+  points = shapes.points_of(groups)
+  if not points.all(point => point.weight > 0.0) { fail Flaw.weight_not_positive }
+  if not points.all(point => is_well_inside(@shape, point.coordinates)) { fail Flaw.not_inside }
+  if not are_distinct(points) { fail Flaw.repeated_point }
+
+  monomial_errors = @monomials.errors(points)
+  orthonormal_errors = @orthonormal.errors(points)
+  if not monomial_errors.all(error => error <= tolerance) { fail Flaw.inexact }
+  if not orthonormal_errors.all(error => error <= tolerance) { fail Flaw.inexact }
+
+  Rule { shape: @shape, degree: @degree, groups, points, monomial_errors, orthonormal_errors }
+}

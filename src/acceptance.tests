@@ -1,0 +1,54 @@
+import ./published
+
+fn centroid(weight: F64) -> Group {
+  Group { kind: :s3, values: [1.0 / 3.0, 0.0, 0.0, 0.0], weight }
+}
+
+fn on_medians(a: F64, weight: F64) -> Group {
+  Group { kind: :s21, values: [a, 1.0 - 2.0 * a, 0.0, 0.0], weight }
+}
+
+test "a published rule is accepted at its degree, and not at the next" {
+  (shape, size) = each((Shape.triangle, 7), (Shape.tetrahedron, 14))
+  expect Standard(shape, 5).accept(published.of_degree_5(shape)).points.size == size
+  expect Standard(shape, 6).accept(published.of_degree_5(shape)) fails :inexact
+}
+
+test "a weight that's off in its tenth digit is refused" {
+  var groups = published.radon()
+  groups[1].weight *= 1.0 + 1e-10
+  expect Standard(:triangle, 5).accept(groups) fails :inexact
+}
+
+test "an exact rule is refused if a weight isn't positive" {
+  strang_and_fix = [centroid(-27.0 / 48.0), on_medians(0.2, 25.0 / 48.0)]
+  expect Standard(:triangle, 3).accept(strang_and_fix) fails :weight_not_positive
+  expect Standard(:triangle, 2)
+    .accept([centroid(0.0), on_medians(1.0 / 6.0, 1.0 / 3.0)]) fails :weight_not_positive
+}
+
+test "an exact rule is refused if a point is on the boundary, outside it or too near it" {
+  a = each(0.5, 0.0, 0.6, -0.1, 1e-10, 0.5 - 1e-10)
+  expect Standard(:triangle, 1).accept([on_medians(a, 1.0 / 3.0)]) fails :not_inside
+}
+
+test "coordinates have to add up to 1" {
+  group = Group { kind: :s3, values: [0.3, 0.0, 0.0, 0.0], weight: 1.0 }
+  expect Standard(:triangle, 0).accept([group]) fails :not_inside
+}
+
+test "no point may be counted twice" {
+  standard = Standard(:triangle, 1)
+  expect standard.accept([centroid(0.5), centroid(0.5)]) fails :repeated_point
+  collapsed = Group { kind: :s111, values: [0.25, 0.25, 0.5, 0.0], weight: 1.0 / 6.0 }
+  expect standard.accept([collapsed]) fails :repeated_point
+}
+
+test "an empty rule, another shape's rule and numbers that aren't finite are refused" {
+  standard = Standard(:triangle, 1)
+  expect standard.accept([]) fails :inexact
+  expect standard.accept(published.walkington()) fails :wrong_shape
+  expect standard.accept([centroid(F64.nan())]) fails :weight_not_positive
+  expect standard.accept([centroid(F64.infinity())]) fails :inexact
+  expect standard.accept([on_medians(F64.nan(), 1.0 / 3.0)]) fails :not_inside
+}
