@@ -28,6 +28,12 @@ pub table Kind | shape: Shape | size: Int | value_count: Int | pattern: Str {
 // Returns the shape's kinds of group, from the smallest to the largest.
 pub fn Shape.kinds(self) -> List<Kind> { Kind.all.filter(kind => kind.shape == self) }
 
+// Returns the largest kind, whose points are on no mirror of the shape.
+pub table Shape.general_kind(self) -> Kind {
+  :triangle    => :s111
+  :tetrahedron => :s1111
+}
+
 // Returns which of a group's values goes to this corner, in the group's first point.
 pub fn Kind.value_at(self, corner: Int) -> Int { Int(@pattern[corner] - 'a') }
 
