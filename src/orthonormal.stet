@@ -14,15 +14,10 @@ import ./shapes { Coordinates, Degree, Point, Shape }
 // A polynomial's value at a point, and then its slopes along p - q, r - u and s - t.
 pub type Jet = [F64; 4]
 
-// Returns the slope along one barycentric coordinate. It's only meaningful as part of a move that
-// keeps the coordinates' sum.
-pub fn slope(jet: Jet, corner: Int) -> F64 {
-  match corner {
-    0 => jet[1] + jet[3]
-    1 => jet[3] - jet[1]
-    2 => jet[2] - jet[3]
-    else => -jet[2] - jet[3]
-  }
+// Returns the slope along a change in the coordinates, which has to add up to 0.
+pub inline fn slope(jet: Jet, change: Coordinates) -> F64 {
+  (p, q, r, u) = (change[0], change[1], change[2], change[3])
+  jet[1] * (p - q) + jet[2] * (r - u) + jet[3] * (p + q - r - u)
 }
 
 inline fn times(a: Jet, b: Jet) -> Jet {

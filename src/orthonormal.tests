@@ -68,13 +68,14 @@ test "the slopes match finite differences" {
     each((Shape.triangle, [0.2, 0.45, 0.35, 0.0]), (Shape.tetrahedron, [0.1, 0.4, 0.2, 0.3]))
   basis = Orthonormal(shape, 6)
   for corner in 1..shape.corners {
-    var ahead = copy at, behind = copy at
+    var ahead = copy at, behind = copy at, change = [-1.0, 0.0, 0.0, 0.0]
+    change[corner] = 1.0
     (ahead[0], ahead[corner]) = (at[0] - 1e-6, at[corner] + 1e-6)
     (behind[0], behind[corner]) = (at[0] + 1e-6, at[corner] - 1e-6)
     (highs, lows) = (basis.jets(ahead), basis.jets(behind))
     for number, jet in basis.jets(at) {
       difference = (highs[number][0] - lows[number][0]) / 2e-6
-      expect difference.is_near(slope(jet, corner) - slope(jet, 0), 1e-6)
+      expect difference.is_near(slope(jet, change), 1e-6)
     }
   }
 }

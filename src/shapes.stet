@@ -35,7 +35,12 @@ pub table Shape.general_kind(self) -> Kind {
 }
 
 // Returns which of a group's values goes to this corner, in the group's first point.
-pub fn Kind.value_at(self, corner: Int) -> Int { Int(@pattern[corner] - 'a') }
+fn Kind.value_at(self, corner: Int) -> Int { Int(@pattern[corner] - 'a') }
+
+// Returns how many of a point's coordinates take this one of the group's values.
+pub fn Kind.repeats(self, value: Int) -> Int {
+  @pattern.bytes.count(letter => letter - 'a' == value)
+}
 
 // Returns every different order of a pattern's letters, which have to be sorted.
 fn orders_of(pattern: Str) -> List<Text> {
@@ -79,10 +84,24 @@ pub fn Group.points(self) -> List<Point> {
   })
 }
 
+pub fn Group.total_weight(self) -> F64 { F64(@kind.size) * @weight }
+
 // Scales the values so that each point's coordinates add up to 1.
 pub fn Group.normalize(edit self) {
   total = @coordinates().sum()
   for edit value in @values { value /= total }
+}
+
+// Returns how the first point moves as one value grows, and the group is normalized again.
+pub fn Group.direction(self, value: Int) -> Coordinates {
+  repeats = F64(@kind.repeats(value))
+  var direction = @coordinates()
+  for corner in 0..@kind.shape.corners {
+    growth = if @kind.value_at(corner) == value { 1.0 } else { 0.0 }
+    direction[corner] = growth - repeats * direction[corner]
+  }
+
+  direction
 }
 
 pub fn point_count(groups: [Group]) -> Int { groups.sum(group => group.kind.size) }

@@ -70,6 +70,8 @@ pub fn Symmetric.new(shape: Shape, degree: Degree) -> Symmetric {
   Symmetric { orthonormal, combinations }
 }
 
+pub fn Symmetric.degree(self) -> Degree { @orthonormal.degree }
+
 pub fn Symmetric.size(self) -> Size { @combinations.size }
 
 // Returns each polynomial's value and slopes at the point. The first is the constant 1.

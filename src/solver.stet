@@ -1,0 +1,128 @@
+// Moves groups and changes their weights until the symmetric polynomials integrate correctly, by
+// the Levenberg-Marquardt method.
+//
+// The unknowns are the square roots of each group's weight and values. So no step can make one
+// negative, and a point slows down as it nears the boundary. There are usually more unknowns than
+// equations, and each step is the shortest that would do.
+import math
+import ./matrix { Cholesky, Matrix }
+import ./orthonormal { Jet }
+import ./shapes { Group }
+import ./symmetric { Symmetric }
+
+// These were tuned on degrees 8 to 30. They affect how small a rule is found and how soon, but not
+// what's accepted.
+const mobility = 2.0  // How readily positions change, compared with weights.
+const first_damping = 0.1
+const tries_per_step = 12
+const steps_per_round = 8
+const progress_per_round = 0.7  // A round has to shrink the error by this factor, or it's the last.
+
+// Below this error, a step that doesn't help is put down to rounding.
+const rounding_level = 1e-13
+
+// Groups, with the polynomials' values at each, and the error that they make on each polynomial.
+type Fit { groups: List<Group>, jets: List<List<Jet>>, misses: List<F64>, error: F64 }
+
+fn Fit.new(basis: Symmetric, take groups: List<Group>) -> Fit {
+  jets = groups.map(group => basis.evaluate(group.coordinates()))
+  var misses = List.filled(basis.size(), 0.0)
+  for index, group in groups {
+    weight = group.total_weight()
+    for number, jet in jets[index] { misses[number] += weight * jet[0] }
+  }
+
+  misses[0] -= 1.0
+  Fit { groups, jets, error: math.dot(misses, misses).sqrt(), misses }
+}
+
+// Returns how far one unit of a step moves the square root of each of the group's values. A light
+// group moves further than a heavy one, and all move less at a high degree, where they're closer.
+fn strides(group: Group, degree: Int) -> [F64; 4] {
+  var strides = [0.0; 4]
+  for value in 0..group.kind.value_count {
+    repeats = F64(group.kind.repeats(value))
+    strides[value] = mobility / F64(degree + 1) / (group.total_weight() * repeats).sqrt()
+  }
+
+  strides
+}
+
+// Returns the slope of each miss along each unknown. A group has a column for its weight, and then
+// one for each value.
+fn Fit.jacobian(self, degree: Int) -> Matrix {
+  columns = @groups.sum(group => 1 + group.kind.value_count)
+  var jacobian = Matrix.zeros(@misses.size, columns), column = 0
+  for index, group in @groups {
+    weight = group.total_weight()
+    root = weight.sqrt()
+    for number, jet in @jets[index] { jacobian.row(number)[column] = 2.0 * root * jet[0] }
+    column += 1
+
+    for value, stride in strides(group, degree)[..group.kind.value_count] {
+      direction = group.direction(value)
+      scale = 2.0 * weight * stride * group.values[value].sqrt()
+      for number, jet in @jets[index] {
+        jacobian.row(number)[column] = scale * orthonormal.slope(jet, direction)
+      }
+
+      column += 1
+    }
+  }
+
+  jacobian
+}
+
+// Returns the groups after the step, which has an item for each column, is taken from the unknowns.
+fn Fit.moved_back(self, step: [F64], degree: Int) -> List<Group> {
+  var groups = @groups, column = 0
+  for edit group in groups {
+    group_strides = strides(group, degree)
+    group.weight = (group.total_weight().sqrt() - step[column]).powi(2) / F64(group.kind.size)
+    column += 1
+
+    for value in 0..group.kind.value_count {
+      group.values[value] =
+        (group.values[value].sqrt() - group_strides[value] * step[column]).powi(2)
+      column += 1
+    }
+
+    group.normalize()
+  }
+
+  groups
+}
+
+// Returns a better fit, damping the step further until it helps, or none if it never does.
+fn Fit.improved(self, basis: Symmetric, edit damping: F64) -> Fit? {
+  jacobian = @jacobian(basis.degree())
+  gram = jacobian.gram()
+  for _ in 0..tries_per_step {
+    if Cholesky.of(gram, damping * @error) is some(factors) {
+      step = jacobian.combine_rows(factors.solve(@misses))
+      trial = Fit(basis, @moved_back(step, basis.degree()))
+      if trial.error < @error {
+        damping /= 3.0
+        return trial
+      }
+    }
+
+    if @error < rounding_level { break }
+    damping *= 4.0
+  }
+
+  none
+}
+
+// Returns the same groups, as near to exact as it could bring them. That may not be near at all.
+pub fn solve(basis: Symmetric, take groups: List<Group>) -> List<Group> {
+  var fit = Fit(basis, groups), damping = first_damping
+  loop {
+    error_before = fit.error
+    for _ in 0..steps_per_round {
+      fit = fit.improved(basis, edit damping) else return fit.groups
+    }
+
+    if fit.error > progress_per_round * error_before { return fit.groups }
+  }
+}

@@ -1,0 +1,44 @@
+import random
+import ./acceptance { Standard }
+import ./published
+import ./shapes { Shape }
+
+test "the Jacobian matches finite differences, for every kind of group" {
+  shape = each(Shape.all)
+  basis = Symmetric(shape, 6)
+  var rng = random.new(1)
+  fit = Fit(basis, shape.kinds().map(kind => symmetric.random_group(kind, edit rng)))
+  jacobian = fit.jacobian(6)
+  for column in 0..jacobian.columns {
+    step = List.filled_by(jacobian.columns, at => if at == column { 1e-5 } else { 0.0 })
+    behind = Fit(basis, fit.moved_back(step, 6))
+    ahead = Fit(basis, fit.moved_back(step.map(item => -item), 6))
+    for row in 0..jacobian.rows {
+      difference = (ahead.misses[row] - behind.misses[row]) / 2e-5
+      expect difference.is_near(jacobian.row(row)[column], 1e-6)
+    }
+  }
+}
+
+test "a published rule is found again after it's disturbed" (seed: u8) {
+  shape = each(Shape.all)
+  expected = published.of_degree_5(shape)
+  var groups = expected, rng = random.new(seed)
+  for edit group in groups {
+    group.weight *= 0.8 + 0.4 * rng.float()
+    group.values[0] *= 0.9 + 0.2 * rng.float()
+    group.normalize()
+  }
+
+  rule = Standard(shape, 5).accept(solve(Symmetric(shape, 5), groups))
+  for index, group in rule.groups {
+    expect group.weight.is_near(expected[index].weight, 1e-14)
+    expect group.values[0].is_near(expected[index].values[0], 1e-14)
+  }
+}
+
+test "the solver gives up when there's no solution" {
+  solved = solve(Symmetric(:triangle, 8), published.radon())
+  expect solved.map(group => group.kind) == [:s3, :s21, :s21]
+  expect Standard(:triangle, 8).accept(solved) fails :inexact
+}
