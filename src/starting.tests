@@ -1,0 +1,20 @@
+import ./shapes { Shape }
+
+type SmallDegree = Int where 0 <= it <= 7
+
+test "the starting rule has every kind of group, and unknowns to spare" (
+  shape: Shape,
+  degree: SmallDegree,
+  seed: u8,
+) {
+  basis = Symmetric(shape, degree)
+  var rng = random.new(seed)
+  rule = generous_rule(Standard(shape, degree), basis, edit rng) else panic("no starting rule")
+  expect shape.kinds().all(kind => rule.groups.any(group => group.kind == kind))
+  expect rule.groups.sum(group => group.kind.value_count) >= 2 * basis.size()
+}
+
+test "there's no starting rule if the solver can't meet the standard" {
+  var rng = random.new(1)
+  expect generous_rule(Standard(:triangle, 9), Symmetric(:triangle, 2), edit rng) is none
+}
