@@ -41,7 +41,7 @@ pub type Rule {
 }
   // Groups are whole.
   claim identical(@points, shapes.points_of(@groups))
-  claim @points.size == @groups.sum(group => group.kind.size)
+  claim @points.size == shapes.kinds_of(@groups).sum(kind => kind.size)
 
   // Weights are positive, and points are strictly inside.
   claim every point in @points { point.weight > 0.0 }
@@ -53,6 +53,11 @@ pub type Rule {
   claim @monomial_errors.size == @degree + 1 and @orthonormal_errors.size == @degree + 1
   claim every error in @monomial_errors { error <= 1e-12 }
   claim every error in @orthonormal_errors { error <= 1e-12 }
+
+// Returns the largest of the rule's errors, of either sort.
+pub fn Rule.error(self) -> F64 {
+  (@monomial_errors + @orthonormal_errors).max() else panic("degree 0 is always measured")
+}
 
 // The test that a simulation code would make, on the x, y and z that it's given.
 spec fn is_strictly_inside(shape: Shape, at: Coordinates) -> Bool {

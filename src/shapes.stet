@@ -104,10 +104,10 @@ pub fn Group.direction(self, value: Int) -> Coordinates {
   direction
 }
 
-pub fn point_count(groups: [Group]) -> Int { groups.sum(group => group.kind.size) }
+pub spec fn kinds_of(groups: [Group]) -> [Kind] { groups.map(group => group.kind) }
 
 pub fn points_of(groups: [Group]) -> List<Point> {
-  claim result.size == groups.sum(group => group.kind.size)
+  claim result.size == kinds_of(groups).sum(kind => kind.size)
 
   var points = List<Point>()
   for group in groups { points.append(group.points()) }

@@ -18,6 +18,9 @@ const tries_per_step = 12
 const steps_per_round = 8
 const progress_per_round = 0.7  // A round has to shrink the error by this factor, or it's the last.
 
+// Keeps the ranking defined when the equations are dependent.
+const ranking_shift = 4e-6
+
 // Below this error, a step that doesn't help is put down to rounding.
 const rounding_level = 1e-13
 
@@ -25,6 +28,8 @@ const rounding_level = 1e-13
 type Fit { groups: List<Group>, jets: List<List<Jet>>, misses: List<F64>, error: F64 }
 
 fn Fit.new(basis: Symmetric, take groups: List<Group>) -> Fit {
+  claim identical(result.groups, old groups)
+
   jets = groups.map(group => basis.evaluate(group.coordinates()))
   var misses = List.filled(basis.size(), 0.0)
   for index, group in groups {
@@ -75,6 +80,8 @@ fn Fit.jacobian(self, degree: Int) -> Matrix {
 
 // Returns the groups after the step, which has an item for each column, is taken from the unknowns.
 fn Fit.moved_back(self, step: [F64], degree: Int) -> List<Group> {
+  claim shapes.kinds_of(result) == shapes.kinds_of(@groups)
+
   var groups = @groups, column = 0
   for edit group in groups {
     group_strides = strides(group, degree)
@@ -95,6 +102,8 @@ fn Fit.moved_back(self, step: [F64], degree: Int) -> List<Group> {
 
 // Returns a better fit, damping the step further until it helps, or none if it never does.
 fn Fit.improved(self, basis: Symmetric, edit damping: F64) -> Fit? {
+  claim if result is some(better) { shapes.kinds_of(better.groups) == shapes.kinds_of(@groups) }
+
   jacobian = @jacobian(basis.degree())
   gram = jacobian.gram()
   for _ in 0..tries_per_step {
@@ -116,6 +125,8 @@ fn Fit.improved(self, basis: Symmetric, edit damping: F64) -> Fit? {
 
 // Returns the same groups, as near to exact as it could bring them. That may not be near at all.
 pub fn solve(basis: Symmetric, take groups: List<Group>) -> List<Group> {
+  claim shapes.kinds_of(result) == shapes.kinds_of(old groups)
+
   var fit = Fit(basis, groups), damping = first_damping
   loop {
     error_before = fit.error
@@ -125,4 +136,19 @@ pub fn solve(basis: Symmetric, take groups: List<Group>) -> List<Group> {
 
     if fit.error > progress_per_round * error_before { return fit.groups }
   }
+}
+
+// Returns each group's leverage: the share of a small loss in its weight that the shortest step
+// would put straight back. It's near 0 if other changes can make up for the loss, and 1 if none
+// can.
+pub fn leverages(basis: Symmetric, groups: [Group]) -> List<F64> {
+  claim result.size == groups.size
+
+  fit = Fit(basis, copy groups)
+  factors = Cholesky.of(fit.jacobian(basis.degree()).gram(), ranking_shift)
+    else panic("a shifted Gram matrix is positive definite")
+  List.filled_by(groups.size, index => {
+    values = fit.jets[index].map(jet => jet[0])
+    4.0 * groups[index].total_weight() * math.dot(values, factors.solve(values))
+  })
 }

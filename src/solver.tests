@@ -42,3 +42,14 @@ test "the solver gives up when there's no solution" {
   expect solved.map(group => group.kind) == [:s3, :s21, :s21]
   expect Standard(:triangle, 8).accept(solved) fails :inexact
 }
+
+test "a group that's needed has a leverage of 1, and two that are alike share it" {
+  basis = Symmetric(:triangle, 5)
+  var groups = published.radon()
+  expect leverages(basis, groups).all(leverage => leverage.is_near(1.0, 1e-4))
+
+  groups[0].weight /= 2.0
+  groups.push(groups[0])
+  shared = leverages(basis, groups)
+  expect shared[0].is_near(0.5, 1e-4) and shared[3].is_near(0.5, 1e-4)
+}

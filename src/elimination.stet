@@ -1,0 +1,108 @@
+// Removes groups from a rule one at a time, and keeps the history.
+import ./acceptance { Rule, Standard }
+import ./shapes { Group, Kind }
+import ./solver
+import ./symmetric { Symmetric }
+
+// A group that might be removed. Its usefulness is its leverage for each point that it costs.
+data Candidate { index: Size, usefulness: F64 }
+
+pub data Removal {
+  group: Group,  // as it was just before
+  usefulness: F64,
+  refused: Size,  // how many less useful groups had to stay
+  points_left: Size,
+  error: F64,
+}
+
+pub type Elimination {
+  pub readonly start: Rule,
+  pub readonly removals: List<Removal> = [],
+  pub readonly rule: Rule,
+}
+  claim @rule.shape == @start.shape and @rule.degree == @start.degree
+
+  // The history accounts for every group and every point.
+  claim every kind: Kind {
+    shapes.kinds_of(@rule.groups).count(kept => kept == kind)
+        + @removals.count(removal => removal.group.kind == kind)
+      == shapes.kinds_of(@start.groups).count(had => had == kind)
+  }
+  claim @rule.points.size == @start.points.size - points_in(@removals)
+  claim every i in 0..@removals.size {
+    @removals[i].points_left == @start.points.size - points_in(@removals[..i + 1])
+  }
+
+spec fn points_in(removals: [Removal]) -> Int { removals.sum(removal => removal.group.kind.size) }
+
+// Returns the rule's groups, the least useful first.
+fn ranked(basis: Symmetric, groups: [Group]) -> List<Candidate> {
+  leverages = solver.leverages(basis, groups)
+  var candidates = List.filled_by(groups.size, index => Candidate {
+    index,
+    usefulness: leverages[index] / F64(groups[index].kind.size),
+  })
+
+  candidates.sort_by(candidate => candidate.usefulness)
+  candidates
+}
+
+// Returns what's left without one group, if that can be solved to the standard.
+fn without(standard: Standard, basis: Symmetric, rule: Rule, index: Size) -> Rule? {
+  require index < rule.groups.size
+
+  claim if result is some(smaller) {
+    smaller.shape == standard.shape
+      and smaller.degree == standard.degree
+      and shapes.kinds_of(smaller.groups)
+        == shapes.kinds_of(rule.groups[..index] + rule.groups[index + 1..])
+      and smaller.points.size == rule.points.size - rule.groups[index].kind.size
+  }
+
+  var rest = rule.groups
+  rest.remove(index)
+
+  // A group has one unknown for each value: its weight, and all of the values but one. With fewer
+  // unknowns than equations, only a coincidence would give a solution.
+  if rest.sum(group => group.kind.value_count) < basis.size() { return none }
+  standard.accept(solver.solve(basis, rest)) catch _ { none }
+}
+
+// Removes the least useful group that the rule can do without. Returns false if there's none.
+fn Elimination.remove_one(edit self, standard: Standard, basis: Symmetric) -> Bool {
+  proved require standard.shape == @start.shape and standard.degree == @start.degree
+
+  claim identical(@start, old @start)
+  claim if result {
+    @removals.size == (old @removals).size + 1 and @rule.groups.size == (old @rule).groups.size - 1
+  } else {
+    identical(self, old self)
+  }
+
+  for refused, candidate in ranked(basis, @rule.groups) {
+    smaller = without(standard, basis, @rule, candidate.index) else continue
+    @removals.push(Removal {
+      group: @rule.groups[candidate.index],
+      usefulness: candidate.usefulness,
+      refused,
+      points_left: smaller.points.size,
+      error: smaller.error(),
+    })
+
+    @rule = smaller
+    return true
+  }
+
+  false
+}
+
+// Removes groups until every removal is refused.
+pub fn eliminate(standard: Standard, basis: Symmetric, start: Rule) -> Elimination {
+  proved require standard.shape == start.shape and standard.degree == start.degree
+
+  claim identical(result.start, start)
+
+  var elimination = Elimination { start, rule: start }
+  while elimination.remove_one(standard, basis) {}
+  elimination
+}

@@ -1,0 +1,61 @@
+import random
+import ./published
+import ./shapes { Shape }
+import ./starting
+
+type SmallDegree = Int where 0 <= it <= 5
+
+test "a spare group is removed, and the published rule is what's left" {
+  (standard, basis) = (Standard(:triangle, 5), Symmetric(:triangle, 5))
+  spare = Group { kind: :s111, values: [0.2, 0.3, 0.5, 0.0], weight: 0.001 }
+  start = standard.accept(solver.solve(basis, [spare] + published.radon()))
+  done = eliminate(standard, basis, start)
+  expect done.removals.map(removal => (removal.group.kind, removal.refused, removal.points_left))
+    == [(:s111, 0, 7)]
+  for index, group in published.radon() {
+    expect done.rule.groups[index].weight.is_near(group.weight, 1e-14)
+  }
+}
+
+test "a rule that needs all of its groups is left as it was" {
+  shape = each(Shape.all)
+  standard = Standard(shape, 5)
+  start = standard.accept(published.of_degree_5(shape))
+  done = eliminate(standard, Symmetric(shape, 5), start)
+  expect done.removals.is_empty() and done.rule == start
+}
+
+test "a removal that the solver thinks is fine doesn't stand if a polynomial fails" {
+  standard = Standard(:triangle, 5)
+  start = standard.accept(published.radon())
+  expect eliminate(standard, Symmetric(:triangle, 2), start).rule == start
+}
+
+test "each step removes the least useful group that can go" (
+  shape: Shape,
+  degree: SmallDegree,
+  seed: u8,
+) {
+  (standard, basis) = (Standard(shape, degree), Symmetric(shape, degree))
+  var rng = random.new(seed)
+  start = starting.generous_rule(standard, basis, edit rng) else panic("no starting rule")
+  done = eliminate(standard, basis, start)
+  expect done.rule.points.size < start.points.size
+
+  var rule = start
+  for removal in done.removals {
+    leverages = solver.leverages(basis, rule.groups)
+    less_useful = List.filled_by(rule.groups.size, index => index).filter(index => {
+      leverages[index] / F64(rule.groups[index].kind.size) < removal.usefulness
+    })
+
+    expect less_useful.size == removal.refused
+    expect less_useful.all(index => without(standard, basis, rule, index) is none)
+    removed = rule.groups.find(removal.group) else panic("the rule never had that group")
+    rule = without(standard, basis, rule, removed) else panic("the removal doesn't stand")
+    expect rule.points.size == removal.points_left and rule.error() == removal.error
+  }
+
+  expect rule == done.rule
+  for index in 0..rule.groups.size { expect without(standard, basis, rule, index) is none }
+}
