@@ -59,6 +59,12 @@ pub fn Rule.error(self) -> F64 {
   (@monomial_errors + @orthonormal_errors).max() else panic("degree 0 is always measured")
 }
 
+// Returns the smallest barycentric coordinate of any point.
+pub fn Rule.clearance(self) -> F64 {
+  @groups.flat_map(group => copy group.values[..group.kind.value_count]).min()
+    else panic("an empty rule isn't exact")
+}
+
 // The test that a simulation code would make, on the x, y and z that it's given.
 spec fn is_strictly_inside(shape: Shape, at: Coordinates) -> Bool {
   (x, y, z) = (at[1], at[2], at[3])
