@@ -61,6 +61,9 @@ const orders_by_kind: List<List<Text>> = Kind.all.map(kind => orders_of(kind.pat
 
 pub data Point { coordinates: Coordinates, weight: F64 }
 
+// Returns x, y and perhaps z, in the shape whose corners are the origin and the unit vectors.
+pub fn Point.position(self, shape: Shape) -> [F64] { @coordinates[1..shape.corners] }
+
 // The points that the shape's symmetries carry into each other. They share one weight, which is
 // each point's and not their total. Only the first `kind.value_count` values are used.
 pub data Group { kind: Kind, values: [F64; 4], weight: F64 }

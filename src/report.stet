@@ -1,0 +1,98 @@
+// Lays out what a search found as tables for a person to read.
+import printf
+import unicode
+import ./acceptance { Rule }
+import ./elimination { Elimination }
+import ./search { Outcome, Request }
+
+// Seventeen digits always read back as the very same number.
+fn exact(number: F64) -> Text { printf.format_double(number, 'e', 16) }
+
+fn rough(number: F64) -> Text { printf.format_double(number, 'e', 1) }
+
+fn section(title: Str, headings: [Text], rows: [List<Text>]) -> Text {
+  alignments = List.filled(headings.size, unicode.Align.right)
+  "\n{title}\n{unicode.format_table([copy headings] + rows, alignments)}"
+}
+
+fn size_of(rule: Rule) -> Text {
+  "{rule.points.size.with_noun("point", "points")} in {rule.groups.size.with_noun("group", "groups")}"
+}
+
+fn summary(request: Request, outcome: Outcome) -> Text {
+  rule = outcome.best.rule
+  ties = outcome.sizes.count(size => size == rule.points.size)
+  """
+    {rule.shape.name}, degree {rule.degree}: {size_of(rule)}
+    Reached by {ties} of {request.attempts.with_noun("attempt", "attempts")}, with seed {request.seed}.
+    Largest error {rough(rule.error())}. Smallest barycentric coordinate {rough(rule.clearance())}.
+
+    """
+}
+
+fn groups_section(rule: Rule) -> Text {
+  var headings: List<Text> = ["group", "kind", "points", "weight"], rows = List<List<Text>>()
+  for corner in 0..rule.shape.corners { headings.push("b{corner}") }
+  for index, group in rule.groups {
+    rows.push(
+      ["{index + 1}", "{group.kind.name}", "{group.kind.size}", exact(group.weight)]
+        + group.coordinates()[..rule.shape.corners].map(value => exact(value))
+    )
+  }
+
+  section("Groups (each has every order of its barycentric coordinates)", headings, rows)
+}
+
+fn points_section(rule: Rule) -> Text {
+  axes: List<Text> = ["x", "y", "z"]
+  rows = rule.points.map(point => {
+    point.position(rule.shape).map(value => exact(value)) + [exact(point.weight)]
+  })
+
+  section("Points (the weights add up to 1)", axes[..rule.shape.corners - 1] + ["weight"], rows)
+}
+
+fn errors_section(rule: Rule) -> Text {
+  rows = List.filled_by(rule.degree + 1, degree => {
+    row: List<Text> = [
+      "{degree}",
+      rough(rule.monomial_errors[degree]),
+      rough(rule.orthonormal_errors[degree]),
+    ]
+    row
+  })
+
+  title = "Errors (each has to be at most {rough(acceptance.tolerance)})"
+  section(title, ["degree", "monomial", "orthonormal"], rows)
+}
+
+fn removals_section(history: Elimination) -> Text {
+  var rows = List<List<Text>>()
+  for index, removal in history.removals {
+    rows.push([
+      "{index + 1}",
+      "{removal.group.kind.name}",
+      "{removal.group.kind.size}",
+      rough(removal.group.weight),
+      rough(removal.usefulness),
+      "{removal.refused}",
+      "{removal.points_left}",
+      rough(removal.error),
+    ])
+  }
+
+  section(
+    "Removals (starting from {size_of(history.start)})",
+    ["step", "kind", "points", "weight", "usefulness", "refused", "left", "error"],
+    rows,
+  )
+}
+
+pub fn text(request: Request, outcome: Outcome) -> Text {
+  rule = outcome.best.rule
+  summary(request, outcome)
+    + groups_section(rule)
+    + points_section(rule)
+    + errors_section(rule)
+    + removals_section(outcome.best)
+}
