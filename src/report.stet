@@ -10,13 +10,20 @@ fn exact(number: F64) -> Text { printf.format_double(number, 'e', 16) }
 
 fn rough(number: F64) -> Text { printf.format_double(number, 'e', 1) }
 
+// Unlike `with_noun`, this writes no thousands separators, which would trip a script.
+fn counted(count: Int, noun: Str) -> Text {
+  if count == 1 { "1 {noun}" } else { "{count} {noun}s" }
+}
+
+expect counted(1, "point") == "1 point" and counted(1147, "point") == "1147 points"
+
 fn section(title: Str, headings: [Text], rows: [List<Text>]) -> Text {
   alignments = List.filled(headings.size, unicode.Align.right)
   "\n{title}\n{unicode.format_table([copy headings] + rows, alignments)}"
 }
 
 fn size_of(rule: Rule) -> Text {
-  "{rule.points.size.with_noun("point", "points")} in {rule.groups.size.with_noun("group", "groups")}"
+  "{counted(rule.points.size, "point")} in {counted(rule.groups.size, "group")}"
 }
 
 fn summary(request: Request, outcome: Outcome) -> Text {
@@ -24,7 +31,7 @@ fn summary(request: Request, outcome: Outcome) -> Text {
   ties = outcome.sizes.count(size => size == rule.points.size)
   """
     {rule.shape.name}, degree {rule.degree}: {size_of(rule)}
-    Reached by {ties} of {request.attempts.with_noun("attempt", "attempts")}, with seed {request.seed}.
+    Reached by {ties} of {counted(request.attempts, "attempt")}, with seed {request.seed}.
     Largest error {rough(rule.error())}. Smallest barycentric coordinate {rough(rule.clearance())}.
 
     """
