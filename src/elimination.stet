@@ -103,6 +103,9 @@ pub fn eliminate(standard: Standard, basis: Symmetric, start: Rule) -> Eliminati
   claim identical(result.start, start)
 
   var elimination = Elimination { start, rule: start }
-  while elimination.remove_one(standard, basis) {}
-  elimination
+  loop {
+    decreases elimination.rule.groups.size
+
+    if not elimination.remove_one(standard, basis) { return elimination }
+  }
 }
