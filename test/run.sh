@@ -18,10 +18,24 @@ expect_text() {
   grep -qF -- "$2" "$1" || { echo "expected '$2' in $1, but got: $(cat "$1")"; exit 1; }
 }
 
-expect_exit 0 "$PROGRAM" triangle 12
-expect_text out 'triangle, degree 12: 33 points'
+# Checks that the default search reaches these sizes, from degree 1 up.
+expect_sizes() {
+  shape=$1
+  shift
+  degree=1
+  for size in "$@"; do
+    expect_exit 0 "$PROGRAM" "$shape" "$degree"
+    expect_text out "$shape, degree $degree: $size point"
+    degree=$((degree + 1))
+  done
+}
+
+# These are the sizes of Witherden and Vincent (2015).
+expect_sizes triangle 1 3 6 6 7 12 15 16 19 25 28 33 37 42 49 55 60 67 73 79
+expect_sizes tetrahedron 1 4 8 14 14 24 35 46 59 81
 
 # The attempts run on several threads, in no fixed order, and still give the same report.
+expect_exit 0 "$PROGRAM" triangle 12
 mv out first
 expect_exit 0 "$PROGRAM" triangle 12
 diff first out
