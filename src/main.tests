@@ -1,7 +1,6 @@
 // These tests run the real main on a simulated machine, and judge only what it prints.
 import printf
 import server/scenarios { CommandResult, run_command, start_command }
-import ./search { Outcome }
 
 fn with_tool(scene: fn()) { scenarios.run(main, autostart: false, scene) }
 
@@ -189,6 +188,18 @@ test "a bad command line is refused" with scenarios {
   with_tool(() => {
     expect run_command(arguments)
       == CommandResult { exit_code: 2, stderr: "cubature: {message} (see --help)\n" }
+  })
+}
+
+// No command line is known to leave the search without a rule, so this stands in for main.
+fn main_without_a_rule() -> u8 {
+  finish(Request { shape: :triangle, degree: 5, attempts: 1, seed: 1 }, none)
+}
+
+test "a search that finds no rule prints no report, and ends the tool with 1" with scenarios {
+  scenarios.run(main_without_a_rule, autostart: false, () => {
+    message = "cubature: no starting rule could be solved to the tolerance\n"
+    expect run_command("") == CommandResult { exit_code: 1, stderr: message }
   })
 }
 
