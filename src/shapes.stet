@@ -1,4 +1,5 @@
 // The two shapes, and the ways that a group of points can be symmetric in them.
+part proofs/orders
 
 pub table Shape | corners: Int {
   triangle      | 3
@@ -69,6 +70,8 @@ pub fn Point.position(self, shape: Shape) -> [F64] { @coordinates[1..shape.corne
 pub data Group { kind: Kind, values: [F64; 4], weight: F64 }
 
 fn Group.coordinates_in(self, order: Str) -> Coordinates {
+  claim identical(result, @place(order))
+
   var coordinates = [0.0; 4]
   for corner, letter in order.bytes { coordinates[corner] = @values[Int(letter - 'a')] }
   coordinates
@@ -77,10 +80,27 @@ fn Group.coordinates_in(self, order: Str) -> Coordinates {
 // Returns the coordinates of the group's first point.
 pub fn Group.coordinates(self) -> Coordinates { @coordinates_in(@kind.pattern) }
 
+// True if one of the shape's symmetries carries one place to the other.
+pub spec fn is_reordering(shape: Shape, a: Coordinates, b: Coordinates) -> Bool {
+  is_permutation(a, b) and (shape is :tetrahedron or identical(a[3], b[3]))
+}
+
 pub fn Group.points(self) -> List<Point> {
   claim result.size == @kind.size
   claim every point in result { identical(point.weight, @weight) }
 
+  // The points are all the orders of the group's coordinates, and nothing else.
+  claim every point in result {
+    is_reordering(@kind.shape, point.coordinates, @coordinates())
+  }
+
+  claim every at: Coordinates {
+    if is_reordering(@kind.shape, at, @coordinates()) {
+      any point in result { identical(point.coordinates, at) }
+    }
+  }
+
+  proof rows_are_the_reorderings(self)
   orders_by_kind[Int(@kind)].map(order => Point {
     coordinates: @coordinates_in(order),
     weight: @weight,
