@@ -46,6 +46,10 @@ pub type Rule {
   // Weights are positive, and points are strictly inside.
   claim every point in @points { point.weight > 0.0 }
   claim every point in @points { is_strictly_inside(@shape, point.coordinates) }
+  claim every point in @points { keeps_its_distance(@shape, point.coordinates) }
+
+  // No two points have the same x, y and z.
+  claim have_different_places(@points)
 
   // The errors are those of these very points, and all of them pass.
   claim identical(@monomial_errors, Monomials(@shape, @degree).errors(@points))
@@ -74,8 +78,23 @@ spec fn is_strictly_inside(shape: Shape, at: Coordinates) -> Bool {
   }
 }
 
+// The numbers are written out, so that a slip in `margin` can't change the claim too.
+spec fn keeps_its_distance(shape: Shape, at: Coordinates) -> Bool {
+  at[0] >= 1e-9
+    and at[1] >= 1e-9
+    and at[2] >= 1e-9
+    and (if shape is :triangle { at[3] == 0.0 } else { at[3] >= 1e-9 })
+    and (at[0] + at[1] + at[2] + at[3] - 1.0).abs() <= 1e-15
+}
+
+spec fn have_different_places(points: [Point]) -> Bool {
+  points.all_distinct(point => (point.coordinates[1], point.coordinates[2], point.coordinates[3]))
+}
+
 fn is_well_inside(shape: Shape, at: Coordinates) -> Bool {
-  claim if result { is_strictly_inside(shape, at) }
+  claim if result {
+    is_strictly_inside(shape, at) and keeps_its_distance(shape, at)
+  }
 
   is_fourth_valid = match shape {
     :triangle => at[3] == 0.0
@@ -89,8 +108,20 @@ fn is_well_inside(shape: Shape, at: Coordinates) -> Bool {
     and (at[0] + at[1] + at[2] + at[3] - 1.0).abs() <= 1e-15
 }
 
+// Only x, y and z are compared, since the first coordinate isn't printed with a point.
 fn are_distinct(points: [Point]) -> Bool {
-  Set.of(points.map(point => point.coordinates.map(value => value.bits()))).size == points.size
+  claim if result and every point in points {
+    point.coordinates[1] > 0.0 and point.coordinates[2] > 0.0 and point.coordinates[3] >= 0.0
+  } {
+    have_different_places(points)
+  }
+
+  places = points.map(point => {
+    at = point.coordinates
+    (at[1].bits(), at[2].bits(), at[3].abs().bits())
+  })
+
+  Set.of(places).size == points.size
 }
 
 pub type Flaw = wrong_shape | weight_not_positive | not_inside | repeated_point | inexact

@@ -32,6 +32,23 @@ test "an exact rule is refused if a point is on the boundary, outside it or too 
   expect Standard(:triangle, 1).accept([on_medians(a, 1.0 / 3.0)]) fails :not_inside
 }
 
+test "a point may be as near a face as the margin, and no nearer" {
+  (kind, others) = each((shapes.Kind.s21, 2.0), (shapes.Kind.s31, 3.0))
+  near = each(1e-9, 0.999e-9)
+  group = Group {
+    kind,
+    values: [(1.0 - near) / others, near, 0.0, 0.0],
+    weight: 1.0 / F64(kind.size),
+  }
+
+  standard = Standard(kind.shape, 1)
+  if near == 1e-9 {
+    expect standard.accept([group]) succeeds
+  } else {
+    expect standard.accept([group]) fails :not_inside
+  }
+}
+
 test "coordinates have to add up to 1" {
   group = Group { kind: :s3, values: [0.3, 0.0, 0.0, 0.0], weight: 1.0 }
   expect Standard(:triangle, 0).accept([group]) fails :not_inside
@@ -42,6 +59,12 @@ test "no point may be counted twice" {
   expect standard.accept([centroid(0.5), centroid(0.5)]) fails :repeated_point
   collapsed = Group { kind: :s111, values: [0.25, 0.25, 0.5, 0.0], weight: 1.0 / 6.0 }
   expect standard.accept([collapsed]) fails :repeated_point
+}
+
+test "two points with the same x and y are one point, even if their first coordinates differ" {
+  (third, just_above) = (1.0 / 3.0, F64.from_bits((1.0 / 3.0).bits() + 1))
+  beside = Group { kind: :s21, values: [third, just_above, 0.0, 0.0], weight: 1.0 / 6.0 }
+  expect Standard(:triangle, 1).accept([beside, centroid(0.5)]) fails :repeated_point
 }
 
 test "an empty rule, another shape's rule and numbers that aren't finite are refused" {
