@@ -39,7 +39,9 @@ pub type Rule {
   pub readonly monomial_errors: List<F64>,
   pub readonly orthonormal_errors: List<F64>,
 }
-  // Groups are whole.
+  // Groups are whole, and belong to this shape.
+  claim every group in @groups { group.kind.shape == @shape }
+  claim shapes.are_points_of(@groups, @points)
   claim identical(@points, shapes.points_of(@groups))
   claim @points.size == shapes.kinds_of(@groups).sum(kind => kind.size)
 
@@ -57,6 +59,16 @@ pub type Rule {
   claim @monomial_errors.size == @degree + 1 and @orthonormal_errors.size == @degree + 1
   claim every error in @monomial_errors { error <= 1e-12 }
   claim every error in @orthonormal_errors { error <= 1e-12 }
+
+// Every symmetry of the shape carries each point to one of the same weight. Both measures of error
+// skip polynomials on the strength of that.
+pub proof fn rule_is_symmetric(rule: Rule, point: Point, image: Point) {
+  require any listed in rule.points { identical(listed, point) }
+  require shapes.is_reordering(rule.shape, image.coordinates, point.coordinates)
+  require identical(image.weight, point.weight)
+
+  claim any listed in rule.points { identical(listed, image) }
+}
 
 // Returns the largest of the rule's errors, of either sort.
 pub fn Rule.error(self) -> F64 {

@@ -129,10 +129,35 @@ pub fn Group.direction(self, value: Int) -> Coordinates {
 
 pub spec fn kinds_of(groups: [Group]) -> [Kind] { groups.map(group => group.kind) }
 
+// True if the point is at some order of the group's coordinates, and has the group's weight.
+pub spec fn Group.has(self, point: Point) -> Bool {
+  is_reordering(@kind.shape, point.coordinates, @coordinates()) and identical(point.weight, @weight)
+}
+
+// True if these are all of the groups' points, and there are no others.
+pub spec fn are_points_of(groups: [Group], points: [Point]) -> Bool {
+  (every point in points {
+    any group in groups { group.has(point) }
+  })
+    and every group in groups {
+      every point: Point {
+        if group.has(point) {
+          any listed in points { identical(listed, point) }
+        }
+      }
+    }
+}
+
 pub fn points_of(groups: [Group]) -> List<Point> {
   claim result.size == kinds_of(groups).sum(kind => kind.size)
+  claim are_points_of(groups, result)
 
   var points = List<Point>()
-  for group in groups { points.append(group.points()) }
+  for at, group in groups {
+    invariant are_points_of(groups[..at], points)
+
+    points.append(group.points())
+  }
+
   points
 }
