@@ -72,12 +72,24 @@ pub proof fn rule_is_symmetric(rule: Rule, point: Point, image: Point) {
 
 // Returns the largest of the rule's errors, of either sort.
 pub fn Rule.error(self) -> F64 {
+  claim every error in @monomial_errors { error <= result }
+  claim every error in @orthonormal_errors { error <= result }
+  claim @monomial_errors.has(result) or @orthonormal_errors.has(result)
+
   (@monomial_errors + @orthonormal_errors).max() else panic("degree 0 is always measured")
 }
 
 // Returns the smallest barycentric coordinate of any point.
 pub fn Rule.clearance(self) -> F64 {
-  @groups.flat_map(group => copy group.values[..group.kind.value_count]).min()
+  claim every point in @points {
+    every corner in 0..@shape.corners { result <= point.coordinates[corner] }
+  }
+
+  claim any point in @points {
+    any corner in 0..@shape.corners { result == point.coordinates[corner] }
+  }
+
+  @points.flat_map(point => copy point.coordinates[..@shape.corners]).min()
     else panic("an empty rule isn't exact")
 }
 

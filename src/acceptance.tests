@@ -75,3 +75,24 @@ test "an empty rule, another shape's rule and numbers that aren't finite are ref
   expect standard.accept([centroid(F64.infinity())]) fails :inexact
   expect standard.accept([on_medians(F64.nan(), 1.0 / 3.0)]) fails :not_inside
 }
+
+test "a rule's clearance is its smallest coordinate, whichever of a group's values that is" {
+  values =
+    each([0.1, 0.2, 0.3, 0.4], [0.2, 0.1, 0.3, 0.4], [0.2, 0.3, 0.1, 0.4], [0.2, 0.3, 0.4, 0.1])
+  middle = Group { kind: :s4, values: [0.25, 0.0, 0.0, 0.0], weight: 0.25 }
+  outer = Group { kind: :s1111, values, weight: 0.75 / 24.0 }
+  expect Standard(:tetrahedron, 1).accept([middle, outer]).clearance() == 0.1
+  expect Standard(:triangle, 1).accept([on_medians(0.375, 1.0 / 3.0)]).clearance() == 0.25
+}
+
+test "a rule's error is the largest of either sort" {
+  // A heavy centroid shows most on the orthonormal polynomials, and a heavy group near the corners
+  // on a monomial.
+  (heavy, is_orthonormal_larger) = each((0, true), (1, false))
+  var groups = published.radon()
+  groups[heavy].weight += 1e-14
+  rule = Standard(:triangle, 5).accept(groups)
+  (monomial, orthonormal) = (rule.monomial_errors.max() else 0.0, rule.orthonormal_errors[5])
+  expect (orthonormal > monomial) == is_orthonormal_larger
+  expect rule.error() == max(monomial, orthonormal)
+}
