@@ -42,21 +42,48 @@ fn Outcome.add(edit self, take done: Elimination) {
   if is_better(done.rule, @best.rule) { @best = done }
 }
 
+// True if the attempt found no rule, or the outcome has one that's at least as small.
+spec fn accounts_for(outcome: Outcome?, ended: Elimination?) -> Bool {
+  done = ended else return true
+  outcome is some(kept) and kept.best.rule.points.size <= done.rule.points.size
+}
+
 // Returns none if no attempt found a starting rule.
 pub fn run(request: Request, batch_size: Attempts = default_batch_size) -> Outcome? {
   claim if result is some(outcome) {
     outcome.best.rule.shape == request.shape and outcome.best.rule.degree == request.degree
   }
 
+  // No attempt is overlooked, even after one that found nothing.
+  claim every number in 0..request.attempts {
+    accounts_for(
+      result,
+      attempt(
+        Standard(request.shape, request.degree),
+        Symmetric(request.shape, request.degree),
+        request.seed,
+        number,
+      ),
+    )
+  }
+
   standard = Standard(request.shape, request.degree)
   basis = Symmetric(request.shape, request.degree)
   var outcome: Outcome? = none
   for first in 0..request.attempts by batch_size {
+    invariant every number in 0..first {
+      accounts_for(outcome, attempt(standard, basis, request.seed, number))
+    }
+
     batch = parallel.filled_by(min(batch_size, request.attempts - first), offset => {
       attempt(standard, basis, request.seed, first + offset)
     })
 
-    for ended in take batch {
+    for at, ended in take batch {
+      invariant every number in 0..first + at {
+        accounts_for(outcome, attempt(standard, basis, request.seed, number))
+      }
+
       done = take ended else continue
       if edit outcome is some(so_far) {
         so_far.add(done)

@@ -2,6 +2,10 @@ fn outcome_of(request: Request, batch_size: Attempts = 4) -> Outcome {
   run(request, batch_size) else panic("no rule was found")
 }
 
+fn on_medians(a: F64, weight: F64) -> shapes.Group {
+  shapes.Group { kind: :s21, values: [a, 1.0 - 2.0 * a, 0.0, 0.0], weight }
+}
+
 // The sizes are those of Witherden and Vincent (2015).
 test "low degrees reach the smallest sizes that have been published" {
   (shape, sizes) =
@@ -26,6 +30,26 @@ test "the outcome is the best of the attempts, however they're batched" (
   outcome = outcome_of(Request { shape: :triangle, degree: 7, attempts, seed }, batch_size)
   expect outcome.sizes == each_alone.map(done => done.rule.points.size)
   expect outcome.best == each_alone.min_by(done => (done.rule.points.size, -done.rule.clearance()))
+}
+
+test "of the attempts that end alike, the earliest is kept" {
+  // Every attempt ends at the centroid, which can only be rounded in a few ways.
+  (standard, basis) = (Standard(:triangle, 1), Symmetric(:triangle, 1))
+  best = outcome_of(Request { shape: :triangle, degree: 1, attempts: 32, seed: 1 }).best
+  alike = List
+    .filled_by(32, number => attempt(standard, basis, 1, number) else panic("no starting rule"))
+    .filter(done => done.rule.clearance() == best.rule.clearance())
+  expect alike.size > 1 and alike.count(done => done == best) == 1
+  expect best == alike[0]
+}
+
+test "fewer points win over a larger clearance, which only settles a tie" {
+  standard = Standard(:triangle, 1)
+  (near, far) =
+    (standard.accept([on_medians(0.1, 1.0 / 3.0)]), standard.accept([on_medians(0.2, 1.0 / 3.0)]))
+  larger = standard.accept([on_medians(0.25, 1.0 / 6.0), on_medians(0.3, 1.0 / 6.0)])
+  expect is_better(far, near) and not is_better(near, far)
+  expect is_better(near, larger) and not is_better(larger, near)
 }
 
 test "another seed starts from another rule" {
