@@ -33,6 +33,9 @@ pub type Elimination {
     @removals[i].points_left == @start.points.size - points_in(@removals[..i + 1])
   }
 
+  // The error in each row of the history passes.
+  claim every removal in @removals { removal.error <= 1e-12 }
+
 spec fn points_in(removals: [Removal]) -> Int { removals.sum(removal => removal.group.kind.size) }
 
 // Returns the rule's groups, the least useful first.
@@ -59,6 +62,12 @@ fn without(standard: Standard, basis: Symmetric, rule: Rule, index: Size) -> Rul
       and smaller.points.size == rule.points.size - rule.groups[index].kind.size
   }
 
+  // With fewer unknowns than equations, it's refused.
+  claim if rule.groups.sum(group => group.kind.value_count) - rule.groups[index].kind.value_count
+      < basis.size() {
+    result is none and solver.solve never called
+  }
+
   var rest = rule.groups
   rest.remove(index)
 
@@ -77,6 +86,13 @@ fn Elimination.remove_one(edit self, standard: Standard, basis: Symmetric) -> Bo
     @removals.size == (old @removals).size + 1 and @rule.groups.size == (old @rule).groups.size - 1
   } else {
     identical(self, old self)
+  }
+
+  // The new row names a group that the rule had, and the error of the rule that's left.
+  claim if result {
+    @removals.last() is some(row)
+      and row.error == @rule.error()
+      and any group in (old @rule).groups { identical(group, row.group) }
   }
 
   for refused, candidate in ranked(basis, @rule.groups) {

@@ -52,6 +52,7 @@ test "each step removes the least useful group that can go" (
     expect less_useful.size == removal.refused
     expect less_useful.all(index => without(standard, basis, rule, index) is none)
     removed = rule.groups.find(removal.group) else panic("the rule never had that group")
+    expect removal.usefulness == leverages[removed] / F64(removal.group.kind.size)
     rule = without(standard, basis, rule, removed) else panic("the removal doesn't stand")
     expect rule.points.size == removal.points_left and rule.error() == removal.error
   }
