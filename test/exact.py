@@ -1,5 +1,6 @@
 #!/usr/bin/env python3
-"""Checks large rules from the built program in exact arithmetic, from the printed points alone."""
+"""Checks large rules from the built program in exact arithmetic, from the printed report alone."""
+import functools
 import itertools
 import math
 import os
@@ -8,47 +9,138 @@ from fractions import Fraction
 
 BITS = 200  # Every printed number is a whole multiple of 2^-BITS.
 ONE = 1 << BITS
+TOLERANCE = Fraction(1, 10**12)
 
 
-def printed_points(shape, degree, attempts):
+def report_of(shape, degree, attempts):
     command = [os.environ["PROGRAM"], shape, str(degree), "--attempts", str(attempts)]
-    report = subprocess.run(command, check=True, capture_output=True, text=True).stdout
-    (section,) = [part for part in report.split("\n\n") if part.startswith("Points")]
-    rows = [[Fraction(float(cell)) * ONE for cell in line.split()] for line in section.splitlines()[2:]]
-    assert all(cell.denominator == 1 for row in rows for cell in row)
-    return [[int(cell) for cell in row] for row in rows]
+    return subprocess.run(command, check=True, capture_output=True, text=True).stdout
 
 
-def check(shape, degree, attempts, most_points):
-    rows = printed_points(shape, degree, attempts)
-    assert len(rows) <= most_points, f"{shape} {degree}: {len(rows)} points"
-    assert len({tuple(row[:-1]) for row in rows}) == len(rows), "a point is repeated"
-    assert all(min(row) > 0 and sum(row[:-1]) < ONE for row in rows), "not positive and inside"
+def rows_under(title, report):
+    (section,) = [part for part in report.split("\n\n") if part.startswith(title)]
+    return [line.split() for line in section.splitlines()[2:]]
 
+
+def scaled(cell):
+    value = Fraction(float(cell)) * ONE
+    assert value.denominator == 1
+    return int(value)
+
+
+def rule_of(report):
+    """Returns each point's weight and barycentric coordinates, as its x, y and z imply them."""
+    rows = [[scaled(cell) for cell in row] for row in rows_under("Points", report)]
+    return [(row[-1], (ONE - sum(row[:-1]), *row[:-1])) for row in rows]
+
+
+def indexes_up_to(degree, axes):
+    return [index for index in itertools.product(range(degree + 1), repeat=axes) if sum(index) <= degree]
+
+
+def monomial_error(rule, degree):
     # Every polynomial up to the degree is a sum of the barycentric monomials of exactly that degree.
-    axes = len(rows[0]) - 1
-    points = [[ONE - sum(row[:-1])] + row[:-1] for row in rows]
-    powers = [[[value**n for n in range(degree + 1)] for value in point] for point in points]
+    axes = len(rule[0][1]) - 1
+    powers = [[[value**n for n in range(degree + 1)] for value in point] for _, point in rule]
     worst = 0
-    for others in itertools.product(range(degree + 1), repeat=axes):
-        if sum(others) > degree:
-            continue
+    for others in indexes_up_to(degree, axes):
         exponents = (degree - sum(others),) + others
         total = sum(
-            row[-1] * math.prod(table[corner][n] for corner, n in enumerate(exponents))
-            for row, table in zip(rows, powers)
+            weight * math.prod(table[corner][n] for corner, n in enumerate(exponents))
+            for (weight, _), table in zip(rule, powers)
         )
         mean = Fraction(math.prod(map(math.factorial, exponents + (axes,))), math.factorial(degree + axes))
         worst = max(worst, abs(Fraction(total, ONE ** (degree + 1)) / mean - 1))
 
-    assert worst <= Fraction(1, 10**12), f"{shape} {degree}: error {float(worst)}"
-    print(f"{shape} {degree}: {len(rows)} points, exact error {float(worst):.1e}")
+    return worst
 
 
-# These sizes are the published ones of Witherden and Vincent (2015).
-check("triangle", 20, attempts=64, most_points=79)
-check("tetrahedron", 10, attempts=64, most_points=81)
+# The orthogonal polynomials here are Dubiner's. Unlike the program, this uses every one of them, and
+# on a tetrahedron they aren't even the program's, so it takes no symmetry on trust.
+def orthogonal_values(point, indexes):
+    """Returns each polynomial's value at the point, times ONE to the power of its degree."""
 
-# Even a few attempts should give a small rule at a high degree.
-check("triangle", 30, attempts=8, most_points=175)
-check("tetrahedron", 20, attempts=4, most_points=480)
+    @functools.cache
+    def jacobi(corner, alpha, n):
+        """Returns (u + v)^n P_n^(alpha, 0)((u - v) / (u + v)), by Horner's rule on its explicit sum."""
+        u, v = point[corner], sum(point[:corner])
+        total, power = 0, 1
+        for s in range(n + 1):
+            total = total * u + math.comb(n + alpha, n - s) * math.comb(n, s) * power
+            power *= -v
+        return total
+
+    return [
+        math.prod(jacobi(axis + 1, 2 * sum(index[:axis]) + axis, n) for axis, n in enumerate(index))
+        for index in indexes
+    ]
+
+
+def mean_square(index):
+    return math.prod(Fraction(axis, 2 * sum(index[:axis]) + axis) for axis in range(1, len(index) + 1))
+
+
+def squared_orthonormal_error(rule, degree):
+    """Returns the square of the largest error on any polynomial whose mean square is 1."""
+    indexes = indexes_up_to(degree, len(rule[0][1]) - 1)
+    totals = [0] * len(indexes)
+    totals[0] = -ONE  # The constant's mean is 1, and each other's is 0.
+    for weight, point in rule:
+        totals = [total + weight * value for total, value in zip(totals, orthogonal_values(point, indexes))]
+
+    return sum(
+        Fraction(total, ONE ** (sum(index) + 1)) ** 2 / mean_square(index) for total, index in zip(totals, indexes)
+    )
+
+
+def check_the_polynomials(rule):
+    """Checks this script's own polynomials up to degree 4, with a rule that has passed the monomials of degree 8."""
+    indexes = indexes_up_to(4, len(rule[0][1]) - 1)
+    samples = [(weight, orthogonal_values(point, indexes)) for weight, point in rule]
+    for (a, first), (b, second) in itertools.combinations_with_replacement(enumerate(indexes), 2):
+        total = sum(weight * values[a] * values[b] for weight, values in samples)
+        mean = Fraction(total, ONE ** (sum(first) + sum(second) + 1))
+        assert abs(mean - (mean_square(first) if a == b else 0)) <= TOLERANCE, f"{first} times {second}"
+
+
+def check_the_groups(report, rule):
+    """An analyst who copies the Groups table, and takes every order, gets the Points table."""
+    expanded = []
+    for _, _, size, weight, *coordinates in rows_under("Groups", report):
+        assert all(float(cell) >= 1e-9 for cell in coordinates), "a group is too near a face"
+        orders = set(itertools.permutations(map(scaled, coordinates)))
+        assert len(orders) == int(size), "a group isn't whole"
+        expanded += [(scaled(weight), order[1:]) for order in orders]
+
+    assert sorted(expanded) == sorted((weight, point[1:]) for weight, point in rule), "the tables differ"
+
+
+def check_report(report, degree, most_points):
+    rule, title = rule_of(report), report.splitlines()[0]
+    assert len(rule) <= most_points, title
+    assert len({point for _, point in rule}) == len(rule), "a point is repeated"
+    assert all(weight > 0 and min(point) > 0 for weight, point in rule), "not positive and inside"
+    check_the_groups(report, rule)
+
+    monomial = monomial_error(rule, degree)
+    assert monomial <= TOLERANCE, f"{title}: monomial error {float(monomial)}"
+    check_the_polynomials(rule)
+    squared = squared_orthonormal_error(rule, degree)
+    assert squared <= TOLERANCE**2, f"{title}: orthonormal error {math.sqrt(squared)}"
+    print(f"{title}, exact errors {float(monomial):.1e} and {math.sqrt(squared):.1e}")
+    return rule
+
+
+def check(shape, degree, attempts, most_points):
+    return check_report(report_of(shape, degree, attempts), degree, most_points)
+
+
+if __name__ == "__main__":
+    # These sizes are the published ones of Witherden and Vincent (2015).
+    for shape, degree, size in [("triangle", 20, 79), ("tetrahedron", 10, 81)]:
+        rule = check(shape, degree, attempts=64, most_points=size)
+        assert squared_orthonormal_error(rule, degree + 1) > Fraction(1, 100), "the check can't see a failure"
+
+    # Even a few attempts should give a small rule at a high degree.
+    check("triangle", 30, attempts=8, most_points=175)
+    check("tetrahedron", 20, attempts=4, most_points=480)
