@@ -1,3 +1,4 @@
+import random
 import ./published
 
 test "exact means match integrals done by hand" {
@@ -36,6 +37,43 @@ test "a published rule is exact up to its degree, and no further" {
   errors = Monomials(shape, 6).errors(shapes.points_of(published.of_degree_5(shape)))
   expect errors[..6].all(error => error < 2e-15)
   expect errors[6] > 1e-3
+}
+
+fn factorial(n: Int) -> F64 {
+  if n == 0 { 1.0 } else { F64(n) * factorial(n - 1) }
+}
+
+// Tries every monomial of the degree, whatever the order of its exponents.
+fn plain_error(shape: Shape, degree: Int, points: [Point]) -> F64 {
+  var worst = 0.0
+  for a in 0..=degree {
+    for b in 0..=degree - a {
+      for c in 0..=degree - a - b {
+        d = degree - a - b - c
+        if shape is :triangle and d > 0 { continue }
+        estimate = points
+          .map(point => {
+            at = point.coordinates
+            point.weight * at[0].powi(a) * at[1].powi(b) * at[2].powi(c) * at[3].powi(d)
+          })
+          .sum()
+        mean = factorial(shape.corners - 1) * factorial(a) * factorial(b) * factorial(c)
+          * factorial(d) / factorial(shape.corners - 1 + degree)
+        worst = max(worst, (estimate / mean - 1.0).abs())
+      }
+    }
+  }
+
+  worst
+}
+
+test "the errors of any symmetric rule are the worst of all the monomials" (seed: u8) {
+  shape = each(Shape.all)
+  var rng = random.new(seed)
+  points = shapes.points_of(published.inexact(shape, edit rng))
+  for degree, error in Monomials(shape, 9).errors(points) {
+    expect error.is_near(plain_error(shape, degree, points), 1e-12 * (1.0 + error))
+  }
 }
 
 test "a point that isn't a number doesn't pass for exact" {

@@ -1,4 +1,6 @@
 import math
+import random
+import ./matrix { Cholesky, Matrix }
 import ./published
 
 // Returns the nodes and weights of the Gauss-Legendre rule on [0, 1], by Newton's method.
@@ -85,4 +87,52 @@ test "a published rule is exact up to its degree, and no further" {
   errors = Orthonormal(shape, 6).errors(shapes.points_of(published.of_degree_5(shape)))
   expect errors[..6].all(error => error < 1e-14)
   expect errors[6] > 0.1
+}
+
+fn monomial(at: Coordinates, powers: [Int; 3]) -> F64 {
+  at[1].powi(powers[0]) * at[2].powi(powers[1]) * at[3].powi(powers[2])
+}
+
+// Finds the largest error on a polynomial whose mean square is 1, with no orthogonal polynomials
+// and no symmetry. If e has the errors on each x^a y^b z^c, and G has the means of their products,
+// that's the square root of e G^-1 e. G is too near singular for this to work at a high degree.
+fn plain_error(shape: Shape, degree: Int, points: [Point]) -> F64 {
+  var all_powers = List<[Int; 3]>()
+  for a in 0..=degree {
+    for b in 0..=degree - a {
+      for c in 0..=(if shape is :triangle { 0 } else { degree - a - b }) {
+        all_powers.push([a, b, c])
+      }
+    }
+  }
+
+  reference = product_rule(shape, degree + 2)
+  var samples = Matrix.zeros(all_powers.size, reference.size)
+  for row, powers in all_powers {
+    for column, at in reference {
+      samples.row(row)[column] = at.weight.sqrt() * monomial(at.coordinates, powers)
+    }
+  }
+
+  misses = all_powers.map(powers => {
+    math.sum_of(points, at => at.weight * monomial(at.coordinates, powers))
+      - math.sum_of(reference, at => at.weight * monomial(at.coordinates, powers))
+  })
+
+  factors = Cholesky.of(samples.gram(), 0.0) else panic("monomials are independent")
+  math.dot(misses, factors.solve(misses)).sqrt()
+}
+
+test "the errors of any symmetric rule are the worst of all the polynomials" (seed: u8) {
+  (shape, top) = each((Shape.triangle, 5), (Shape.tetrahedron, 4))
+  var rng = random.new(seed)
+  points = shapes.points_of(published.inexact(shape, edit rng))
+  for degree, error in Orthonormal(shape, top).errors(points) {
+    expect error.is_near(plain_error(shape, degree, points), 1e-7 * (1.0 + error))
+  }
+}
+
+test "a point that isn't a number doesn't pass for exact" {
+  point = Point { coordinates: [F64.nan(), 0.5, 0.5, 0.0], weight: 1.0 }
+  expect Orthonormal(:triangle, 1).errors([point])[1].is_nan()
 }

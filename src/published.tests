@@ -1,5 +1,7 @@
-// Two classical rules of degree 5, for the other tests to use as a reference.
+// Rules for the other tests to use: two classical ones of degree 5 as a reference, and poor ones.
+import random
 import ./shapes { Group, Shape }
+import ./symmetric
 
 // Radon's 7 points on the triangle.
 pub fn radon() -> List<Group> {
@@ -31,4 +33,12 @@ pub fn of_degree_5(shape: Shape) -> List<Group> {
     :triangle => radon()
     :tetrahedron => walkington()
   }
+}
+
+// Returns a group of each kind, at a random place and with a random weight.
+pub fn inexact(shape: Shape, edit rng: random.Rng) -> List<Group> {
+  shape.kinds().map(kind => {
+    place = symmetric.random_group(kind, edit rng)
+    Group { ..place, weight: 0.5 * rng.float() / F64(kind.size) }
+  })
 }
