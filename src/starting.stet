@@ -3,7 +3,7 @@
 import math
 import random
 import ./acceptance { Rule, Standard }
-import ./shapes { Group, Kind }
+import ./shapes { Group, Kind, Shape }
 import ./solver
 import ./symmetric { Symmetric }
 
@@ -26,6 +26,15 @@ fn generous_count(kind: Kind, basis: Symmetric, scale: F64) -> Size {
   }
 
   (scale * count).ceil().to_int(1, 1 << 32) else panic("the degree limits the count")
+}
+
+// Returns the kind of each group in a starting rule, after this many have failed to solve.
+fn kinds_to_try(shape: Shape, basis: Symmetric, failures: Size) -> List<Kind> {
+  shape.kinds().flat_map(kind => {
+    // At the lowest degrees, the counts are so small that rounding can swallow their growth.
+    least = if kind == shape.general_kind() { failures + 1 } else { 1 }
+    List.filled(max(generous_count(kind, basis, growth.powi(failures)), least), kind)
+  })
 }
 
 // Returns a place that's the same for all of a group's points. The square roots stretch the region
@@ -80,12 +89,11 @@ pub fn generous_rule(standard: Standard, basis: Symmetric, edit rng: random.Rng)
     rule.shape == standard.shape and rule.degree == standard.degree
   }
 
-  for failures in 0..tries {
-    kinds = standard.shape.kinds().flat_map(kind => {
-      List.filled(generous_count(kind, basis, growth.powi(failures)), kind)
-    })
+  // It gives up only after six tries.
+  claim if result is none { solver.solve.calls.size == 6 }
 
-    var groups = scattered(kinds, edit rng)
+  for failures in 0..tries {
+    var groups = scattered(kinds_to_try(standard.shape, basis, failures), edit rng)
     guess_weights(edit groups, basis)
     return standard.accept(solver.solve(basis, groups)) catch _ { continue }
   }

@@ -1,5 +1,3 @@
-import ./shapes { Shape }
-
 type SmallDegree = Int where 0 <= it <= 7
 
 test "the starting rule has every kind of group, and unknowns to spare" (
@@ -17,4 +15,12 @@ test "the starting rule has every kind of group, and unknowns to spare" (
 test "there's no starting rule if the solver can't meet the standard" {
   var rng = random.new(1)
   expect generous_rule(Standard(:triangle, 9), Symmetric(:triangle, 2), edit rng) is none
+}
+
+test "each try has more groups than the last" {
+  shape = each(Shape.all)
+  basis = Symmetric(shape, each(0..=10))
+  for failures in 1..6 {
+    expect kinds_to_try(shape, basis, failures).size > kinds_to_try(shape, basis, failures - 1).size
+  }
 }
