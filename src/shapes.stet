@@ -153,11 +153,7 @@ pub fn points_of(groups: [Group]) -> List<Point> {
   claim are_points_of(groups, result)
 
   var points = List<Point>()
-  for at, group in groups {
-    invariant are_points_of(groups[..at], points)
-
-    points.append(group.points())
-  }
+  for group in groups { points.append(group.points()) }
 
   points
 }

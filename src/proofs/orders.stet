@@ -53,10 +53,7 @@ proof fn row_is_a_reordering(group: Group, row: Int) {
 
   (at, first) = (group.place(orders_by_kind[Int(group.kind)][row]), group.place(group.kind.pattern))
   tallies_decide(at, first)
-  prove have_same_tallies(at, first) by {
-    cases group.kind
-    cases row
-  }
+  prove have_same_tallies(at, first)
 }
 
 // Returns where the value is among the four, passing over two places that are taken.
@@ -79,19 +76,12 @@ proof fn general_kind_has_a_row(group: Group, i: Int, j: Int, k: Int, l: Int) {
       group.values[l],
     ])
   }
-
-  // The orders are listed alphabetically, which tells us the row.
-  row = 6 * i + 2 * (if j > i { j - 1 } else { j }) + (if k > l { 1 } else { 0 })
-  at = [group.values[i], group.values[j], group.values[k], group.values[l]]
-  prove identical(group.place(orders_by_kind[Int(Kind.s1111)][row]), at) by { cases row }
 }
 
 proof fn reordering_has_a_row(group: Group, at: Coordinates) {
   require is_reordering(group.kind.shape, at, group.place(group.kind.pattern))
 
-  claim any order in orders_by_kind[Int(group.kind)] { identical(group.place(order), at) } by {
-    cases group.kind
-  }
+  claim any order in orders_by_kind[Int(group.kind)] { identical(group.place(order), at) }
 
   tallies_decide(at, group.place(group.kind.pattern))
 
