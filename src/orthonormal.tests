@@ -65,6 +65,21 @@ test "none is missing but those that are odd in a swap" {
   expect Orthonormal(:tetrahedron, 5).size() == 6 + 2 * 4 + 3 * 2
 }
 
+test "none is missing at a high degree either" {
+  shape = each(Shape.all)
+  basis = Orthonormal(shape, 100)
+  for degree in 0..=100 {
+    // There's one for each even i and j, and k makes up the rest of the degree.
+    var count = 0
+    for i in 0..=degree by 2 {
+      for _ in 0..=(if shape is :triangle { 0 } else { degree - i }) by 2 { count += 1 }
+    }
+
+    (start, end) = basis.span(degree)
+    expect end - start == count
+  }
+}
+
 test "the slopes match finite differences" {
   (shape, at) =
     each((Shape.triangle, [0.2, 0.45, 0.35, 0.0]), (Shape.tetrahedron, [0.1, 0.4, 0.2, 0.3]))

@@ -89,7 +89,8 @@ pub fn generous_rule(standard: Standard, basis: Symmetric, edit rng: random.Rng)
     rule.shape == standard.shape and rule.degree == standard.degree
   }
 
-  // It gives up only after six tries.
+  // Each try is sized for the failures so far, and it gives up only after six.
+  claim before kinds_to_try(_, _, so_far) { so_far == solver.solve.calls.size }
   claim if result is none { solver.solve.calls.size == 6 }
 
   for failures in 0..tries {
