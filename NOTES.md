@@ -12,11 +12,12 @@
 4. A removal stands only if every required polynomial still passes. One that's refused leaves the rule as it was.
 5. The history accounts for every point: the starting rule, less the groups removed, is the rule that's printed.
 6. The rule that's printed is the smallest that was found, with the very numbers that were checked.
+7. Every accepted rule is symmetric: a group's points are exactly the different orders of its coordinates. Both measures of error rely on that.
 
 ## Other rules
 - The degree runs from 0 to 500. Soon after that, a monomial's integral underflows in double precision. Time and memory run out far sooner.
 - A group never changes its kind, and none is added once the removals have begun.
-- No two points of a rule are the same.
+- No two points of a rule have the same x, y and z, whatever their first barycentric coordinates.
 - A removal that would leave fewer unknowns than equations is refused without being solved, and counts as refused in the history.
 - Of two rules with the same point count, the one whose smallest barycentric coordinate is larger wins. If that ties too, the earlier attempt does.
 - The history is that of the winning attempt alone.

@@ -37,18 +37,27 @@ The shape's corners are the origin and the unit vectors. The weights add up to 1
 **Checked on every run,** for the starting rule and after each removal. It's proved that no rule can be kept without passing these checks:
 - Every weight is positive.
 - Every point is strictly inside: x, y and z are above 0, and their sum is below 1.
+- Each barycentric coordinate is at least 1e-9, and a point's add up to 1 within 1e-15. That's of the coordinates in the Groups table. If you work one out as 1 - x - y - z, it can differ by about 1e-15.
+- No two points have the same x, y and z.
 - Both errors, as measured on the rule's own points, are at most 1e-12 at every degree up to the one asked for.
 
-**Proved:**
+**Proved,** for any run that ends without a panic:
+- A rule's points are exactly the orders of its groups' coordinates, each with its group's weight. So the rule is symmetric: any swap of corners carries each point to one of the same weight.
 - A rule's point count is exactly the sum of its groups' sizes.
-- A removal takes away one whole group, and the others keep their kinds. If every removal is refused, the rule stays as it was.
-- The history adds up: the starting rule, less the groups removed, has the final rule's groups of each kind and its point count.
-- The rule that's kept has the shape and degree asked for, and no result that was compared with it has fewer points.
+- A removal takes away one whole group, and the others keep their kinds. If every removal is refused, the rule stays as it was. One that would leave fewer unknowns than equations is refused without being solved.
+- The history adds up: the starting rule, less the groups removed, has the final rule's groups of each kind and its point count. Each removal records a group that the rule had, and the point count and largest error of the rule that was left.
+- A rule's largest error is the largest of both measures at every degree, and its smallest coordinate is the smallest of any point's.
+- An attempt gives up only after six starting rules. The search has a rule if any attempt found one, it has the shape and degree asked for, and no attempt ended with fewer points.
+- A search that finds no rule exits with 1. One that finds a rule exits with 0 only if the whole report, and nothing else, was written.
+
+The proofs stop at the two functions that measure errors and the one that lays out the report, whose answers they take as given. They don't show that the solver ever succeeds.
 
 **Only tested:**
-- That the errors are measured correctly. Printed rules up to degree 30 (triangle) and 20 (tetrahedron) are checked again in exact arithmetic.
-- That a group's points are all the orders of its coordinates, that the least useful group is tried first, and that every attempt's result is compared.
-- That the report shows the rule that was kept.
+- That the errors are measured correctly. At low degrees, both measures are compared with plain versions that skip no polynomial. Printed rules up to degree 30 (triangle) and 20 (tetrahedron) are checked again in exact arithmetic, on every monomial and on a full set of orthonormal polynomials. slow/high_degree.py does that for degrees 60 and 28. It takes five minutes, so the gate doesn't run it.
+- That the report shows the rule that was kept. Every cell is compared with the search's outcome, for both shapes, and the exact check expands the printed groups to get the printed points.
+- That the least useful group is tried first, that the removals go on until none can stand, and that the history's usefulness and `refused` are right.
+- That the rule kept is one attempt's own, that ties are settled as NOTES.md says, and that the count of attempts that reached its size is right.
+- That each of an attempt's starting rules is larger than the last.
 - That the search finds a rule, and a small one. It reaches the sizes of Witherden and Vincent (2015) up to degree 20 on the triangle and 10 on the tetrahedron. Nothing shows that a smaller rule doesn't exist.
 
 NOTES.md has the decisions that the spec left open.
