@@ -56,3 +56,9 @@ test "another seed starts from another rule" {
   request = Request { shape: :triangle, degree: 3, attempts: 1, seed: 1 }
   expect outcome_of(request).best.start != outcome_of(Request { ..request, seed: 2 }).best.start
 }
+
+// On the way down, this attempt has a group that the solver pushes toward an edge.
+test "a group near the boundary doesn't keep the others from going" {
+  outcome = outcome_of(Request { shape: :triangle, degree: 15, attempts: 1, seed: 271 })
+  expect outcome.best.rule.points.size == 49
+}
