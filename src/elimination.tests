@@ -1,4 +1,5 @@
 import random
+import ./orthonormal { Orthonormal }
 import ./published
 import ./shapes { Shape }
 import ./starting
@@ -59,4 +60,18 @@ test "each step removes the least useful group that can go" (
 
   expect rule == done.rule
   for index in 0..rule.groups.size { expect without(standard, basis, rule, index) is none }
+}
+
+// This asks the polynomials, and not `without` or the standard, whether a group was needed. The
+// degrees are the lowest at which the solver often pushes a group to the boundary.
+test "the removals end only when no smaller rule solves" (seed: u8) {
+  (shape, degree) = each((Shape.triangle, 15), (Shape.tetrahedron, 6))
+  (standard, basis) = (Standard(shape, degree), Symmetric(shape, degree))
+  var rng = random.new(seed)
+  start = starting.generous_rule(standard, basis, edit rng) else panic("no starting rule")
+  groups = eliminate(standard, basis, start).rule.groups
+  for index in 0..groups.size {
+    solved = solver.solve(basis, groups[..index] + groups[index + 1..])
+    expect Orthonormal(shape, degree).errors(shapes.points_of(solved))[degree] > 1e-12
+  }
 }

@@ -53,3 +53,24 @@ test "a group that's needed has a leverage of 1, and two that are alike share it
   shared = leverages(basis, groups)
   expect shared[0].is_near(0.5, 1e-4) and shared[3].is_near(0.5, 1e-4)
 }
+
+type SmallDegree = Int where 0 <= it <= 10
+
+test "the solver keeps every group inside the margin, even if it finds no solution" (
+  shape: Shape,
+  degree: SmallDegree,
+  seed: u8,
+) {
+  var rng = random.new(seed)
+  var groups = published.inexact(shape, edit rng) + published.inexact(shape, edit rng)
+
+  // One group starts close to a face, an edge or a corner.
+  edit near = groups[rng.below(groups.size)]
+  near.values[rng.below(near.kind.value_count)] = 1e-8 * near.coordinates().sum()
+  near.normalize()
+
+  for group in solve(Symmetric(shape, degree), groups) {
+    coordinates = group.coordinates()[..shape.corners]
+    expect coordinates.all(value => value >= 1e-9) and coordinates.sum().is_near(1.0, 1e-15)
+  }
+}
