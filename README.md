@@ -20,7 +20,7 @@ With the defaults, on four cores:
 
 | Tetrahedron's degree | 5 | 10 | 15 | 20 |
 |-|-|-|-|-|
-| Points | 14 | 81 | 209 | 441 |
+| Points | 14 | 81 | 209 | 446 |
 | Seconds | < 0.1 | 0.4 | 6 | 55 |
 
 The time climbs steeply from there, and nothing is printed until the end, so use fewer attempts. Four take a minute for a triangle of degree 60, and two minutes for a tetrahedron of degree 28. Higher degrees are accepted, but none has been run to its end.

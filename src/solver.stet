@@ -2,9 +2,11 @@
 // the Levenberg-Marquardt method.
 //
 // The unknowns are the square roots of each group's weight and values. So no step can make one
-// negative, and a point slows down as it nears the boundary. There are usually more unknowns than
-// equations, and each step is the shortest that would do.
+// negative, and a point slows down as it nears the boundary. One that would pass the standard's
+// margin bounces off it. There are usually more unknowns than equations, and each step is the
+// shortest that would do.
 import math
+import ./acceptance
 import ./matrix { Cholesky, Matrix }
 import ./orthonormal { Jet }
 import ./shapes { Group }
@@ -23,6 +25,9 @@ const ranking_shift = 4e-6
 
 // Below this error, a step that doesn't help is put down to rounding.
 const rounding_level = 1e-13
+
+// A little over the margin, so that normalizing a group can't take a value below that.
+const least_value = 1.001 * acceptance.margin
 
 // Groups, with the polynomials' values at each, and the error that they make on each polynomial.
 type Fit { groups: List<Group>, jets: List<List<Jet>>, misses: List<F64>, error: F64 }
@@ -78,6 +83,15 @@ fn Fit.jacobian(self, degree: Int) -> Matrix {
   jacobian
 }
 
+// Reflects any value that's too small for the standard, which would refuse the whole rule for it.
+// Clamping could make two of a group's values equal, and so repeat its points.
+fn bounce_off_margin(edit group: Group) {
+  least = least_value * group.coordinates().sum()
+  for edit value in group.values[..group.kind.value_count] {
+    if value < least { value = 2.0 * least - value }
+  }
+}
+
 // Returns the groups after the step, which has an item for each column, is taken from the unknowns.
 fn Fit.moved_back(self, step: [F64], degree: Int) -> List<Group> {
   claim shapes.kinds_of(result) == shapes.kinds_of(@groups)
@@ -94,6 +108,7 @@ fn Fit.moved_back(self, step: [F64], degree: Int) -> List<Group> {
       column += 1
     }
 
+    bounce_off_margin(edit group)
     group.normalize()
   }
 
