@@ -56,7 +56,8 @@ pub fn Symmetric.new(shape: Shape, degree: Degree) -> Symmetric {
   })
 
   var rng = random.new(0), combinations = List<Combination>()
-  samples = List.filled_by(4 * (counts.max() else 0) + 16, _ => {
+  most = counts.max() else panic("degree 0 is always counted")
+  samples = List.filled_by(4 * most + 16, _ => {
     orthonormal.estimates(random_group(shape.general_kind(), edit rng).points())
   })
 
