@@ -25,6 +25,9 @@ fn attempt(standard: Standard, basis: Symmetric, seed: Int, number: Int) -> Elim
     done.rule.shape == standard.shape and done.rule.degree == standard.degree
   }
 
+  // It's left out only for want of a starting rule.
+  claim if result is none { starting.generous_rule returned none }
+
   var rng = random.stream(seed, number)
   elimination.eliminate(standard, basis, try starting.generous_rule(standard, basis, edit rng))
 }

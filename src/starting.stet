@@ -89,9 +89,10 @@ pub fn generous_rule(standard: Standard, basis: Symmetric, edit rng: random.Rng)
     rule.shape == standard.shape and rule.degree == standard.degree
   }
 
-  // Each try is sized for the failures so far, and it gives up only after six.
+  // Each try is sized for the failures so far, and it gives up only after six were refused.
   claim before kinds_to_try(_, _, so_far) { so_far == solver.solve.calls.size }
   claim if result is none { solver.solve.calls.size == 6 }
+  claim if result is none { Standard.accept never returned _ }
 
   for failures in 0..tries {
     var groups = scattered(kinds_to_try(standard.shape, basis, failures), edit rng)
