@@ -23,22 +23,24 @@ With the defaults, on four cores:
 | Points | 14 | 81 | 209 | 446 |
 | Seconds | < 0.1 | 0.4 | 6 | 55 |
 
-The time climbs steeply from there, and nothing is printed until the end, so use fewer attempts. Four take a minute for a triangle of degree 60, and two minutes for a tetrahedron of degree 28. Higher degrees are accepted, but none has been run to its end.
+The time climbs steeply from there, and nothing is printed until the end, so use fewer attempts. Four take a minute for a triangle of degree 60, and two minutes for a tetrahedron of degree 28. One takes about seven minutes for a triangle of degree 80, and 13 for a tetrahedron of degree 34. Higher degrees are accepted, but none has been run to its end, and the highest can use up the machine's memory.
+
+Fewer attempts give a poorer rule. It's still exact, but it's likelier to have a group only 1e-9 from a face, or points that all but coincide.
 
 ## Reading the report
 The shape's corners are the origin and the unit vectors. The weights add up to 1, so multiply the sum by the element's area or volume.
 
 - **Groups.** A group is every order of one set of barycentric coordinates, with one weight for each of its points. Its kind says how the coordinates repeat, so s211 is (a, a, b, c).
 - **Points.** The same rule, a point to a row, in digits that read back as exactly the numbers that were checked.
-- **Errors.** Both have to be at most 1e-12. `monomial` is the largest relative error among the barycentric monomials of that degree, which include every x^a y^b z^c. `orthonormal` is the largest error on any polynomial up to that degree whose mean square is 1. It's needed because at a high degree monomials can all pass when a sum of them doesn't.
+- **Errors.** Both have to be at most 1e-12. `monomial` is the largest relative error among the barycentric monomials of that degree, which include every x^a y^b z^c. `orthonormal` is the largest error on any polynomial up to that degree whose mean square is 1. It's needed because at a high degree monomials can all pass when a sum of them doesn't. Both are measured in double precision, so they can be off by about 1e-15, and 0 doesn't mean exact.
 - **Removals.** Each row has the group that went, its usefulness, how many less useful groups were refused first, and the points left and largest error afterward. Usefulness is the group's leverage in the equations, which runs from 0 (others can stand in for it) to 1 (none can), divided by its number of points.
 
 ## How sure it is
 **Checked on every run,** for the starting rule and after each removal. It's proved that no rule can be kept without passing these checks:
 - Every weight is positive.
-- Every point is strictly inside: x, y and z are above 0, and their sum is below 1.
+- Every point is strictly inside: x, y and a tetrahedron's z are above 0, and their sum is below 1.
 - Each barycentric coordinate is at least 1e-9, and a point's add up to 1 within 1e-15. That's of the coordinates in the Groups table. If you work one out as 1 - x - y - z, it can differ by about 1e-15.
-- No two points have the same x, y and z.
+- No two points have exactly the same x, y and z. They may differ in just their last digits.
 - Both errors, as measured on the rule's own points, are at most 1e-12 at every degree up to the one asked for.
 
 **Proved,** for any run that ends without a panic:
@@ -47,17 +49,18 @@ The shape's corners are the origin and the unit vectors. The weights add up to 1
 - A removal takes away one whole group, and the others keep their kinds. If every removal is refused, the rule stays as it was. One that would leave fewer unknowns than equations is refused without being solved.
 - The history adds up: the starting rule, less the groups removed, has the final rule's groups of each kind and its point count. Each removal records a group that the rule had, and the point count and largest error of the rule that was left.
 - A rule's largest error is the largest of both measures at every degree, and its smallest coordinate is the smallest of any point's.
-- An attempt gives up only after six starting rules. The search has a rule if any attempt found one, it has the shape and degree asked for, and no attempt ended with fewer points.
+- An attempt gives up only after six starting rules were refused. The search has a rule if any attempt found one, it has the shape and degree asked for, and no attempt ended with fewer points.
 - A search that finds no rule exits with 1. One that finds a rule exits with 0 only if the whole report, and nothing else, was written.
 
-The proofs stop at the two functions that measure errors and the one that lays out the report, whose answers they take as given. They don't show that the solver ever succeeds.
+The proofs stop at the two functions that measure errors and the one that lays out the report, whose answers they take as given. They don't show that the solver ever succeeds, or that any group is ever removed.
 
 **Only tested:**
-- That the errors are measured correctly. At low degrees, both measures are compared with plain versions that skip no polynomial. Printed rules up to degree 30 (triangle) and 20 (tetrahedron) are checked again in exact arithmetic, on every monomial and on a full set of orthonormal polynomials. slow/high_degree.py does that for degrees 60 and 28. It takes five minutes, so the gate doesn't run it.
+- That the errors are measured correctly. At low degrees, both measures are compared with plain versions that skip no polynomial. Four printed rules, of degrees 20 and 30 on the triangle and 10 and 20 on the tetrahedron, are checked again in exact arithmetic, on every monomial and on a full set of orthonormal polynomials. slow/high_degree.py does that for degrees 60 and 28. It takes five minutes, so the gate doesn't run it.
 - That the report shows the rule that was kept. Every cell is compared with the search's outcome, for both shapes, and the exact check expands the printed groups to get the printed points.
-- That the least useful group is tried first, that the removals go on until none can stand, and that the history's usefulness and `refused` are right.
+- That the least useful group is tried first, and that each row of the history has the very group that went, with the right usefulness and `refused`.
+- That the removals go on until the solver finds no smaller rule, and that the solver keeps each coordinate at least 1e-9.
 - That the rule kept is one attempt's own, that ties are settled as NOTES.md says, and that the count of attempts that reached its size is right.
 - That each of an attempt's starting rules is larger than the last.
-- That the search finds a rule, and a small one. It reaches the sizes of Witherden and Vincent (2015) up to degree 20 on the triangle and 10 on the tetrahedron. Nothing shows that a smaller rule doesn't exist.
+- That the search finds a rule, and a small one. With the default options, it reaches the sizes of Witherden and Vincent (2015) up to degree 20 on the triangle and 10 on the tetrahedron. Nothing shows that a smaller rule doesn't exist.
 
 NOTES.md has the decisions that the spec left open.
