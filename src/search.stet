@@ -40,6 +40,7 @@ fn is_better(rule: Rule, other: Rule) -> Bool {
 
 fn Outcome.add(edit self, take done: Elimination) {
   claim @sizes == old @sizes + [(old done).rule.points.size]
+  claim identical(@best, old @best) or identical(@best, old done)
 
   @sizes.push(done.rule.points.size)
   if is_better(done.rule, @best.rule) { @best = done }
