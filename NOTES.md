@@ -1,11 +1,7 @@
 # Notes
 
 ## Open questions about the spec
-- **How close is "integrates correctly"?** The spec gives no tolerance. We take 1e-12, measured in the two ways that README.md describes. Rules are found and printed in double precision.
-- **How far in is "strictly inside"?** A point that's 1e-17 from a face lands on it as soon as it's mapped to a real element. We ask that each barycentric coordinate be at least 1e-9. Fewer points always win, so the rule that's printed can be right at that limit: `tetrahedron 12 --seed 5` has a coordinate of 1.2e-9. A wider margin, or an option for it, would keep points further in, and might cost some more of them.
-- **Which symmetry?** We take the full one: all 6 permutations of a triangle's corners, and all 24 of a tetrahedron's. Rules that have only rotational symmetry, which can be smaller, aren't searched.
-- **May a group shrink to a smaller kind?** We take "kept or removed whole" to mean that it may not, and that none is added once the removals have begun. So a group whose points have all but met still counts in full. In `tetrahedron 14 --attempts 1 --seed 78`, group 14 is 12 points within 1e-12 of just 4 places. About 1 attempt in 25 ends with points under 1e-4 apart at that degree, though we haven't seen one win among 64. Merging them would save points, but the history would need a second sort of step.
-- **Which degrees have to be practical?** The spec names none. We accept 0 to 500, since a monomial's integral underflows soon after that, but time and memory run out far sooner, with no warning. One attempt at `triangle 500` or `tetrahedron 200` passes 6 GB within three minutes. The alternatives are a lower limit, or printing progress.
+- **Does "within 1e-7" chain?** The ticket for `--from` doesn't say whether three numbers that are 8e-8 apart in turn are all equal. We take it that they aren't: a group's weights, and all the copies of each of its coordinates, have to be within 1e-7 of each other. Comparing with the first row alone would accept a little more, but only for some orders of the rows.
 
 ## Rules that must always hold
 1. Every weight of an accepted rule is positive.
@@ -15,12 +11,27 @@
 5. The history accounts for every point: the starting rule, less the groups removed, is the rule that's printed.
 6. The rule that's printed is the smallest that was found, with the very numbers that were checked.
 7. Every accepted rule is symmetric: a group's points are exactly the different orders of its coordinates. Both measures of error rely on that.
+8. The printed rule never has more points than the given one.
+9. Each given row becomes exactly one point of the starting rule. None is dropped, and none made up.
+10. A given rule is held to every rule that a found one is.
 
 ## Other rules
+- The owner has settled these: the tolerance is 1e-12, the margin is 1e-9, the symmetry is the full one, and degrees go up to 500.
+- A group never shrinks to a smaller kind, so one whose points have all but met still counts in full.
 - The solver keeps each coordinate at least 1e-9, so a group near a face doesn't keep another from being removed.
 - No two points of a rule have the same x, y and z, whatever their first barycentric coordinates.
 - A removal that would leave fewer unknowns than equations is refused without being solved, and counts as refused in the history.
-- Of two rules with the same point count, the one whose smallest barycentric coordinate is larger wins. If that ties too, the earlier attempt does.
-- The history is that of the winning attempt alone.
-- An attempt that can't solve any of six starting rules, each larger than the last, is left out. The command fails only if every attempt is.
+- Of two rules with the same point count, the one whose smallest barycentric coordinate is larger wins. If that ties too, the earlier attempt does, and a given rule counts as the earliest.
+- The history is that of the winner alone, whether it's an attempt or the given rule.
+- An attempt that can't solve any of six starting rules, each larger than the last, is left out. The command fails only if every attempt is, and no rule was given.
 - A reader that closes the pipe before the report is written gets exit code 3.
+
+With `--from`:
+- A run of spaces, tabs and commas parts two numbers as one would. A line of commas alone isn't blank. A byte order mark is skipped, and a comment needn't be UTF-8.
+- A file is a report if it has the Points table's title, and doesn't begin with a number. That table ends at the next one's title. Two reports in one file are read as one table, and so are refused.
+- Of several faults, the one that's named is the first of: a row that can't be read, a weight or a coordinate, the sum, the symmetry and the degree. On one line, the weight comes first.
+- The sum in a refusal is that of the weights as they were written. "Adjusted by" compares with the weights after they're multiplied by 2 or 6.
+- A number that's just at a limit passes, though rounding may put it 1e-15 over. That goes for 0.1%, for 1e-7, and for 1e-9 in the coordinate that's worked out as 1 - x - y - z. The starting rule still has to meet the margin exactly.
+- A table is exactly symmetric if all of its rows, to the last bit, are the points of groups whose coordinates add up to 1 within 2e-15. If even one row isn't, the whole table is grouped within 1e-7, and points that are closer than that count as repeated.
+- Only an exactly symmetric table can pass unchanged.
+- A group's coordinates are listed with the most repeated first, and otherwise as in its first row.
