@@ -1,9 +1,10 @@
 // The two shapes, and the ways that a group of points can be symmetric in them.
 part proofs/orders
 
-pub table Shape | corners: Int {
-  triangle      | 3
-  tetrahedron   | 4
+// The shape's area or volume is 1 / `per_cube`.
+pub table Shape | corners: Int | per_cube: Int {
+  triangle      | 3            | 2
+  tetrahedron   | 4            | 6
 }
 
 // The limit is that of double precision: soon after it, a monomial's integral underflows.

@@ -1,0 +1,107 @@
+fn weights_in(shape: Shape, contents: Str) -> List<F64> {
+  rows_in(shape, contents).map(row => row.point.weight)
+}
+
+test "a row is x, y, a tetrahedron's z, and a weight" {
+  expect rows_in(:triangle, "0.125 0.25 1")
+    == [Row { line: 1, point: Point { coordinates: [0.625, 0.125, 0.25, 0.0], weight: 1.0 } }]
+  expect rows_in(:tetrahedron, "0.125 0.25 0.0625 1")
+    == [Row { line: 1, point: Point { coordinates: [0.5625, 0.125, 0.25, 0.0625], weight: 1.0 } }]
+}
+
+test "separators, exponents, carriage returns and comments change nothing" {
+  written = each(
+    "0.125,0.25,1",
+    "\t0.125 ,\t0.25, 1, \n",
+    "1.25e-1 2.5E-01 1e0",
+    "1.25d-1 +.025D+01 1.D0",
+    "\r0.125 0.25\r 1\r\r\n",
+    "0.125 0.25 1# 2 3 # 4",
+    "\u{feff}0.125 0.25 1",
+  )
+  expect rows_in(:triangle, written) == rows_in(:triangle, "0.125 0.25 1")
+}
+
+test "a comment needn't be UTF-8" {
+  latin_1: List<u8> = [0xe9]
+  expect rows_in(:triangle, concat(["0.125 0.25 1 # G", latin_1, "rard"])).size == 1
+}
+
+test "skipped lines are counted" {
+  rows = rows_in(:triangle, "# a rule\r\n\r\n0.2 0.2 0.5\r\n \t\n  # more\n0.3 0.3 0.5\n\n")
+  expect rows.map(row => row.line) == [3, 6]
+}
+
+test "a file with no rows is refused" {
+  expect rows_in(:triangle, each("", "\n \r\n", "# 0.2 0.2 1")) fails :no_rows
+}
+
+test "a row that isn't the right count of finite numbers is named, before any other fault" {
+  row = each(
+    "0.2 0.2",
+    "0.2 0.2 0.2 1",
+    ",,",
+    "x y weight",
+    "0.2 0.2 nan",
+    "0.2 inf 1",
+    "1d999 0.2 1",
+    "0.2 0.2 1d",
+    "0.2 1/3 1",
+    "0.2 0x1p-2 1",
+  )
+  expect rows_in(:triangle, "0.2 0.2 -1\n\n{row}\nend") fails :bad_row(3, :triangle)
+}
+
+test "the first weight that isn't positive is named" {
+  weight = each("0", "-0.0", "-0.5", "1e-999")
+  expect rows_in(:triangle, "0.2 0.2 1\n0.3 0.3 {weight}\n0 0 -1") fails :weight_not_positive(2)
+}
+
+test "the first point that's under the margin is named, whichever coordinate it is" {
+  place = each(
+    "9.99999999e-10 0.2 0.2",
+    "0.2 0 0.2",
+    "0.2 0.2 -0.1",
+    "0.25 0.25 0.4999999991",
+    "0.5 0.5 0.5",
+    "1e308 1e308 1e308",
+  )
+  expect rows_in(:tetrahedron, "0.2 0.2 0.2 1\n{place} 1\n0.1 0.1 0.1 -1") fails :not_inside(2)
+}
+
+test "a point that's just at the margin is read" {
+  expect rows_in(:triangle, each("1e-9 1e-9 1", "1e-9 0.999999998 1", "0.999999998 1e-9 1")).size
+    == 1
+}
+
+test "weights that add up to the area or the volume are scaled, and others are kept" {
+  expect weights_in(:triangle, "0.2 0.2 0.125\n0.3 0.3 0.375") == [0.25, 0.75]
+  expect weights_in(:tetrahedron, "0.2 0.2 0.2 0.1666") == [6.0 * 0.1666]
+  expect weights_in(:triangle, "0.2 0.2 0.999") == [0.999]
+  expect weights_in(:triangle, "0.2 0.2 1.001") == [1.001]
+  expect weights_in(:triangle, "0.2 0.2 0.4995") == [0.999]
+}
+
+fn refusal_of(shape: Shape, contents: Str) -> Refusal? {
+  _ = rows_in(shape, contents) catch refusal { return refusal }
+  none
+}
+
+test "weights with another sum are refused" {
+  sum = each(0.9989, 1.0011, 0.4994, 0.5006, 1.0 / 6.0, 2.0)
+  expect refusal_of(:triangle, "0.2 0.2 {sum}") == :wrong_sum(sum, :triangle)
+  expect refusal_of(:tetrahedron, "0.2 0.2 0.2 0.5") == :wrong_sum(0.5, :tetrahedron)
+  expect refusal_of(:triangle, "0.2 0.2 1e308\n0.3 0.3 1e308")
+    == :wrong_sum(F64.infinity(), :triangle)
+}
+
+test "a damaged table is refused in one line, or has its rows" (at: u8, damage: List<u8>) {
+  whole = "0.2 0.2 0.5 # the first\n0.3 0.3 0.5 # the second".bytes
+  cut = Int(at) % whole.size
+  rows = rows_in(:triangle, concat([whole[..cut], damage, whole[cut..]])) catch refusal {
+    expect refusal.message().lines().size == 1
+    return
+  }
+
+  expect rows.size == 2
+}
