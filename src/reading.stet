@@ -12,6 +12,10 @@ const sum_tolerance = 1e-3
 
 const separators = ascii_set(" \t,")
 
+// How the titles of a report's tables begin.
+const points_title = "Points (the weights"
+const titles: List<Text> = ["Groups (each", points_title, "Errors (each", "Removals (starting"]
+
 // The point's first coordinate isn't given, so it's worked out from the others.
 pub data Row { line: Size, point: Point }
 
@@ -32,6 +36,28 @@ fn lines_of(contents: [u8]) -> List<Line> {
 
 // Returns none unless it's a finite number. Fortran writes an exponent with a D.
 fn number_in(cell: [u8]) -> F64? { cell.lower_ascii().replace("d", "e").to_float() }
+
+fn Line.begins_with(self, words: Str) -> Bool { @cells.join(" ").starts_with(words) }
+
+// Returns the rows of a report's Points table, or all of the lines if they aren't a report.
+fn table_in(lines: [Line]) -> List<Line> {
+  begins_with_number = lines.first()?.cells.first() is some(cell) and number_in(cell) is not none
+  if begins_with_number or not lines.any(line => line.begins_with(points_title)) {
+    return copy lines
+  }
+
+  var rows = List<Line>(), is_in_points = false
+  for at, line in lines {
+    if titles.any(title => line.begins_with(title)) {
+      is_in_points = line.begins_with(points_title)
+    } else if is_in_points {
+      is_headings = lines[at - 1].begins_with(points_title) and line.begins_with("x y")
+      if not is_headings { rows.push(line) }
+    }
+  }
+
+  rows
+}
 
 fn Line.row(self, shape: Shape) -> Row? {
   if @cells.size != shape.corners { return none }
@@ -64,7 +90,7 @@ fn weight_scale(shape: Shape, rows: [Row]) -> F64 {
 // Returns the rows in their order, with weights that add up to about 1.
 pub fn rows_in(shape: Shape, contents: [u8]) -> List<Row> {
   var rows = List<Row>()
-  for line in lines_of(contents) {
+  for line in table_in(lines_of(contents)) {
     rows.push(line.row(shape) else fail Refusal.bad_row(line.number, shape))
   }
 

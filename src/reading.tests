@@ -1,3 +1,6 @@
+import ./report
+import ./search { Request }
+
 fn weights_in(shape: Shape, contents: Str) -> List<F64> {
   rows_in(shape, contents).map(row => row.point.weight)
 }
@@ -104,4 +107,45 @@ test "a damaged table is refused in one line, or has its rows" (at: u8, damage: 
   }
 
   expect rows.size == 2
+}
+
+// Returns a report, and the points of its rule.
+fn earlier_report(shape: Shape) -> (Text, List<Point>) {
+  request = Request { shape, degree: 4, attempts: 1, seed: 1 }
+  outcome = search.run(request) else panic("no rule was found")
+  (report.text(request, outcome), outcome.best.rule.points)
+}
+
+test "of a report, only the Points table is read" {
+  shape = each(Shape.all)
+  (printed, points) = earlier_report(shape)
+  contents = each(
+    copy printed,
+    printed.replace("\n", "\r\n"),
+    "# from last week\n" + printed.replace("\n", " # a note\n\n"),
+    printed.replace("\n\n", "\n"),
+    copy printed.cut_text("Errors").0,
+  )
+  rows = rows_in(shape, contents)
+  expect rows.map(row => row.point.position(shape) + [row.point.weight])
+    == points.map(point => point.position(shape) + [point.weight])
+}
+
+test "a report's lines are counted from its top" {
+  printed = earlier_report(:triangle).0
+  title = printed.lines().find_where(line => line.starts_with("Points")) else panic("no table")
+  expect rows_in(:triangle, printed)[0].line == title + 3
+  expect refusal_of(:tetrahedron, printed) == :bad_row(title + 3, :tetrahedron)
+  expect refusal_of(:triangle, printed.replace("\n\nErrors", "\nx y 0.2\n\nErrors"))
+    == :bad_row(title + 9, :triangle)
+}
+
+test "a row or a second report beside a report isn't passed over" {
+  printed = earlier_report(:triangle).0
+  expect rows_in(:triangle, "0.2 0.2 1\n" + printed) fails :bad_row(2, _)
+  expect rows_in(:triangle, printed + printed) fails :wrong_sum(_, _)
+}
+
+test "a heading of one's own doesn't make a report" {
+  expect rows_in(:triangle, "Points 1\n0.2 0.2 1") fails :bad_row(1, _)
 }
