@@ -1,6 +1,7 @@
 // Rules for the other tests to use: two classical ones of degree 5 as a reference, and poor ones.
+import printf
 import random
-import ./shapes { Group, Shape }
+import ./shapes { Group, Point, Shape }
 import ./symmetric
 
 // Radon's 7 points on the triangle.
@@ -41,4 +42,14 @@ pub fn inexact(shape: Shape, edit rng: random.Rng) -> List<Group> {
     place = symmetric.random_group(kind, edit rng)
     Group { ..place, weight: 0.5 * rng.float() / F64(kind.size) }
   })
+}
+
+// Returns the points as a paper would print them, a row to a line.
+pub fn typed(shape: Shape, points: [Point], places: Size) -> Text {
+  points
+    .map(point => {
+      numbers = point.position(shape) + [point.weight]
+      numbers.map(number => printf.format_double(number, 'f', places)).join(" ")
+    })
+    .join("\n")
 }

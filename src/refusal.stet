@@ -2,12 +2,19 @@
 import printf
 import ./shapes { Shape }
 
+pub table Asymmetry | wording: Str {
+  missing           | "a point missing"
+  repeated          | "a point repeated"
+  other_weight      | "a point of another weight"
+}
+
 pub type Refusal =
   | no_rows
   | bad_row(line: Size, Shape)
   | weight_not_positive(line: Size)
   | not_inside(line: Size)
   | wrong_sum(F64, Shape)
+  | not_symmetric(line: Size, Asymmetry)
 
 // Returns 2 for what isn't a table at all, and 1 for a table that isn't a rule.
 pub fn Refusal.exit_code(self) -> u8 {
@@ -26,5 +33,6 @@ pub fn Refusal.message(self) -> Text {
       digits = printf.format_double(sum, 'g', 10)
       "the weights add up to {digits}, but their sum has to be 1 or 1/{shape.per_cube}, within 0.1%"
     }
+    :not_symmetric(line, flaw) => "line {line}: not symmetric, as its group has {flaw.wording}"
   }
 }

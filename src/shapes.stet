@@ -70,6 +70,23 @@ pub fn Point.position(self, shape: Shape) -> [F64] { @coordinates[1..shape.corne
 // each point's and not their total. Only the first `kind.value_count` values are used.
 pub data Group { kind: Kind, values: [F64; 4], weight: F64 }
 
+// Returns the group that has a point at exactly this place. Its values are the most repeated first,
+// and otherwise in the place's order, so a group's first point gives that very group back.
+pub fn Group.through(shape: Shape, point: Point) -> Group {
+  place = point.coordinates[..shape.corners]
+  var different = List<F64>()
+  for value in place { different.push_unique(value) }
+  different.sort_by(value => -place.count(other => other == value))
+
+  var values = [0.0; 4]
+  for at, value in different { values[at] = value }
+  most_repeats = place.count(value => value == values[0])
+  kind = shape.kinds()
+      .first_where(kind => kind.value_count == different.size and kind.repeats(0) == most_repeats)
+    else panic("each way for coordinates to repeat has a kind")
+  Group { kind, values, weight: point.weight }
+}
+
 fn Group.coordinates_in(self, order: Str) -> Coordinates {
   claim identical(result, @place(order))
 

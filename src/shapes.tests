@@ -30,3 +30,15 @@ test "normalized coordinates add up to 1" {
   group.normalize()
   expect group.points().all(point => point.coordinates.sum().is_near(1.0, 1e-15))
 }
+
+test "a group is found again from any of its points, and from its first with the same values" {
+  kind = each(Kind.all)
+  var group = Group { kind, values: [0.0; 4], weight: 0.5 }
+  for at in 0..kind.value_count { group.values[at] = [0.2, 0.1, 0.4, 0.3][at] }
+  points = group.points()
+  expect Group.through(kind.shape, points[0]) == group
+  for point in points {
+    again = Group.through(kind.shape, point)
+    expect again.kind == kind and points.all(each => again.points().has(each))
+  }
+}

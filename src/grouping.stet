@@ -1,0 +1,84 @@
+// Finds the symmetric groups that the rows of a given rule make up.
+import ./reading { Row }
+import ./refusal { Refusal }
+import ./shapes { Coordinates, Group, Point, Shape }
+
+// Coordinates or weights that differ by no more than this count as equal.
+const closeness = 1e-7 + reading.rounding
+
+// `sources` has the index of the row that each of the groups' points stands for.
+pub type Table {
+  pub readonly rows: List<Row>,
+  pub readonly groups: List<Group>,
+  pub readonly sources: List<Size>,
+}
+
+// A group, and the index of the row for each of its points.
+data Found { group: Group, sources: List<Size> }
+
+// Returns the largest difference in any coordinate.
+fn gap(a: Coordinates, b: Coordinates) -> F64 {
+  var largest = 0.0
+  for corner in 0..4 { largest = max(largest, (a[corner] - b[corner]).abs()) }
+  largest
+}
+
+// Returns the number that they all stand for, or none unless they all count as equal.
+fn common_value(copies: [F64]) -> F64? {
+  (low, high) = (try copies.min(), try copies.max())
+  if high - low <= closeness { (low + high) / 2.0 } else { none }
+}
+
+// Returns the group of some rows that have about the same coordinates, each in its own order.
+fn group_of(shape: Shape, rows: [Row], members: [Size]) -> Found {
+  first = rows[members[0]]
+  values = members.flat_map(member => copy rows[member].point.coordinates[..shape.corners])
+  var point = first.point
+  for edit value in point.coordinates[..shape.corners] {
+    value = common_value(values.filter(other => other.is_near(value, closeness)))
+      else fail Refusal.not_symmetric(first.line, :missing)
+  }
+
+  places = Group.through(shape, point).points().map(each => each.coordinates)
+  var taken_by: List<Size?> = List.filled(places.size, none)
+  for member in members {
+    row = rows[member]
+    nearest = places.find_min_by(place => gap(place, row.point.coordinates))
+      else panic("a group has points")
+    if taken_by[nearest] is not none { fail Refusal.not_symmetric(row.line, :repeated) }
+    taken_by[nearest] = member
+  }
+
+  sources = taken_by.map(member => member else fail Refusal.not_symmetric(first.line, :missing))
+  point.weight = common_value(members.map(member => rows[member].point.weight))
+    else fail Refusal.not_symmetric(first.line, :other_weight)
+  Found { group: Group.through(shape, point), sources }
+}
+
+// Groups the rows, counting numbers that are close as equal.
+fn close_groups(shape: Shape, rows: [Row]) -> List<Found> {
+  sorted_places = rows.map(row => {
+    var place = row.point.coordinates
+    place.sort_by(value => value)
+    place
+  })
+
+  var found = List<Found>(), left: List<Size> = List.filled_by(rows.size, index => index)
+  while left.first() is some(first) {
+    members = left.filter(index => gap(sorted_places[index], sorted_places[first]) <= closeness)
+    found.push(group_of(shape, rows, members))
+    left.retain(index => not members.has(index))
+  }
+
+  found
+}
+
+// The groups are in the order of their first rows.
+pub fn Table.new(shape: Shape, take rows: List<Row>) -> Table {
+  found = close_groups(shape, rows)
+  Table {
+    rows,
+    groups: found.map(each => each.group),
+    sources: found.flat_map(each => copy each.sources),
+  }
+}

@@ -1,0 +1,111 @@
+import random
+import ./published
+
+fn table_of(shape: Shape, contents: Str) -> Table { Table(shape, reading.rows_in(shape, contents)) }
+
+// Returns a group of each kind, with weights that add up to 1, and no two numbers close.
+fn spread_out(shape: Shape) -> List<Group> {
+  shape.kinds().map(kind => {
+    var group = Group { kind, values: [0.0; 4], weight: 1.0 / F64(kind.size * shape.kinds().size) }
+    for at in 0..kind.value_count { group.values[at] = F64([7, 2, 23, 11][at]).sqrt() }
+    group.normalize()
+    group
+  })
+}
+
+fn shuffled_points(groups: [Group], seed: u8) -> List<Point> {
+  var points = shapes.points_of(groups), rng = random.new(seed)
+  rng.shuffle(edit points)
+  points
+}
+
+fn kinds_in(groups: [Group]) -> List<shapes.Kind> { groups.map(group => group.kind) }
+
+test "rounded rows in any order become one point each, in groups as they first appear" (
+  shape: Shape,
+  seed: u8,
+) {
+  points = shuffled_points(spread_out(shape), seed)
+  given = table_of(shape, published.typed(shape, points, places: 9))
+
+  var kinds = List<shapes.Kind>()
+  for point in points { kinds.push_unique(Group.through(shape, point).kind) }
+  expect kinds_in(given.groups) == kinds
+
+  expect given.sources.sorted() == List.filled_by(points.size, index => index)
+  for at, point in shapes.points_of(given.groups) {
+    source = points[given.sources[at]]
+    expect gap(point.coordinates, source.coordinates) < 2e-9
+    expect point.weight.is_near(source.weight, 1e-9)
+  }
+}
+
+test "a point that's missing, repeated, moved or of another weight is refused, in its group" (
+  shape: Shape,
+  seed: u8,
+) {
+  var points = shuffled_points(spread_out(shape), seed)
+  at = points.find_where(point => Group.through(shape, point).kind.size > 1) else panic("no group")
+  var kinds = points.map(point => Group.through(shape, point).kind)
+  (kind, weight) = (kinds[at], points[at].weight)
+  (damage, expected) = each(
+    ("drop", refusal.Asymmetry.missing),
+    ("move", refusal.Asymmetry.missing),
+    ("repeat", refusal.Asymmetry.repeated),
+    ("weigh", refusal.Asymmetry.other_weight),
+  )
+  match damage {
+    "drop" => {
+      points.remove(at)
+      kinds.remove(at)
+    }
+    "move" => points[at].coordinates[1] += 3e-7
+    "repeat" => {
+      points.push(points[at])
+      kinds.push(kind)
+    }
+    else => points[at].weight = weight + 3e-7
+  }
+
+  total = points.sum(point => point.weight)
+  for edit point in points { point.weight /= total }
+  _ = table_of(shape, published.typed(shape, points, places: each(9, 25))) catch refused {
+    expect refused is :not_symmetric(line, flaw) and flaw == expected and kinds[line - 1] == kind
+    return
+  }
+
+  panic("it wasn't refused")
+}
+
+test "a rule that can only be turned isn't symmetric" {
+  expect table_of(:triangle, "0.1 0.3 0.3333\n0.3 0.6 0.3333\n0.6 0.1 0.3333") fails :not_symmetric(
+    1,
+    :missing,
+  )
+}
+
+test "coordinates and weights count as equal up to 1e-7, and no further" {
+  rest = "0.2 0.2 0.3333333\n0.2 0.6 0.3333333\n"
+  expect kinds_in(table_of(:triangle, rest + "0.6000001 0.2 0.3333334").groups) == [:s21]
+  expect table_of(:triangle, rest + "0.60000011 0.2 0.3333333") fails :not_symmetric(1, :missing)
+  expect table_of(:triangle, rest + "0.6 0.2 0.33333341") fails :not_symmetric(1, :other_weight)
+}
+
+test "numbers that are only close through a third aren't equal, whichever comes first" (seed: u8) {
+  var lines = each(
+    ["0.2 0.2 0.33333325", "0.2 0.6 0.33333333", "0.6 0.2 0.33333341"],
+    ["0.2 0.2 0.3333", "0.2 0.60000008 0.3333", "0.59999992 0.2 0.3333"],
+  )
+  var rng = random.new(seed)
+  rng.shuffle(edit lines)
+  expect table_of(:triangle, lines.join("\n")) fails :not_symmetric(_, _)
+}
+
+test "a group that's given twice is repeated, whatever its weights" {
+  (first, second) = each(("0.1667", "0.1667"), ("0.1333", "0.2"))
+  rows = "0.2 0.2 W\n0.2 0.6 W\n0.6 0.2 W\n"
+  expect table_of(
+    :triangle,
+    rows.replace("W", first) + rows.replace("W", second),
+  ) fails :not_symmetric(4, :repeated)
+}
