@@ -1,4 +1,5 @@
 // Finds the symmetric groups that the rows of a given rule make up.
+import ./exact_groups { Found }
 import ./reading { Row }
 import ./refusal { Refusal }
 import ./shapes { Coordinates, Group, Point, Shape }
@@ -12,9 +13,6 @@ pub type Table {
   pub readonly groups: List<Group>,
   pub readonly sources: List<Size>,
 }
-
-// A group, and the index of the row for each of its points.
-data Found { group: Group, sources: List<Size> }
 
 // Returns the largest difference in any coordinate.
 fn gap(a: Coordinates, b: Coordinates) -> F64 {
@@ -75,7 +73,7 @@ fn close_groups(shape: Shape, rows: [Row]) -> List<Found> {
 
 // The groups are in the order of their first rows.
 pub fn Table.new(shape: Shape, take rows: List<Row>) -> Table {
-  found = close_groups(shape, rows)
+  found = exact_groups.find(shape, rows) else close_groups(shape, rows)
   Table {
     rows,
     groups: found.map(each => each.group),

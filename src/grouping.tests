@@ -109,3 +109,67 @@ test "a group that's given twice is repeated, whatever its weights" {
     rows.replace("W", first) + rows.replace("W", second),
   ) fails :not_symmetric(4, :repeated)
 }
+
+// Enough places that each number reads back as itself.
+fn typed_exactly(shape: Shape, points: [Point]) -> Text { published.typed(shape, points, 30) }
+
+// A group within a few steps of the centroid. With so few values, groups often share some.
+data Crowded { kind: u8, steps: [u8; 4] }
+
+// Returns those of the groups that repeat no point, all of one weight.
+fn crowded_groups(shape: Shape, wanted: [Crowded], step: F64) -> List<Group> {
+  var groups = List<Group>(), places = List<List<F64>>()
+  for crowded in [Crowded { kind: 0, steps: [0; 4] }] + wanted {
+    kind = shape.kinds()[Int(crowded.kind) % shape.kinds().size]
+    var group = Group { kind, values: [0.0; 4], weight: 1.0 }
+    for at in 0..kind.value_count {
+      group.values[at] = 1.0 / F64(shape.corners) + step * F64(Int(crowded.steps[at]) % 5 - 2)
+    }
+
+    added = group.points().map(point => copy point.position(shape))
+    is_new = added.all(place => (places + added).count(other => other == place) == 1)
+    if is_new and group.coordinates().sum().is_near(1.0, 1e-15) {
+      groups.push(group)
+      places.append(added)
+    }
+  }
+
+  if groups.is_empty() { return spread_out(shape) }
+  for edit group in groups { group.weight = 1.0 / F64(places.size) }
+  groups
+}
+
+test "an exact table keeps its groups and its numbers, however close its points" (
+  shape: Shape,
+  wanted: List<Crowded>,
+  seed: u8,
+) {
+  groups = crowded_groups(shape, wanted, step: each(F64.epsilon() / 4.0, 1e-12, 1e-8, 0.01))
+  expect table_of(shape, typed_exactly(shape, shapes.points_of(groups))).groups == groups
+
+  // In another order, rows that are only bits apart may make up other groups just as exactly.
+  points = shuffled_points(groups, seed)
+  given = table_of(shape, typed_exactly(shape, points))
+  expect given.sources.sorted() == List.filled_by(points.size, index => index)
+  for at, point in shapes.points_of(given.groups) {
+    source = points[given.sources[at]]
+    expect point.position(shape) == source.position(shape) and point.weight == source.weight
+  }
+}
+
+test "a row that two groups could have goes to the one that leaves no row out" (seed: u8) {
+  (a, next, b, other) = (0.25, 0.25 + F64.epsilon(), 0.5, 0.5 + F64.epsilon())
+  groups = [
+    Group { kind: :s111, values: [a, next, b, 0.0], weight: 1.0 / 9.0 },
+    Group { kind: :s21, values: [a, other, 0.0, 0.0], weight: 1.0 / 9.0 },
+  ]
+  given = table_of(:triangle, typed_exactly(:triangle, shuffled_points(groups, seed)))
+  expect given.groups.map(group => group.kind.size).sorted() == [3, 6]
+}
+
+test "close points are repeated ones, once a single row isn't exact" {
+  near = "0.2 0.2 0.1666\n0.2 0.6 0.1666\n0.6 0.2 0.1666\n"
+    + "0.20000001 0.20000001 0.1666\n0.20000001 0.59999998 0.1666\n0.59999998 0.20000001 0.1666"
+  expect kinds_in(table_of(:triangle, near).groups) == [:s21, :s21]
+  expect table_of(:triangle, near + "0001") fails :not_symmetric(4, :repeated)
+}

@@ -1,0 +1,82 @@
+// Finds the groups of a table that's symmetric to the last bit, however close its points are.
+//
+// A row lacks its first coordinate, and 1 - x - y - z would round. But swapping the first two
+// corners carries the row to one with the same y and z, whose x is just that coordinate.
+import ./reading { Row }
+import ./shapes { Group, Point, Shape }
+
+// A little more than the standard allows, so that the order of adding them up doesn't matter.
+const sum_tolerance = 2e-15
+
+// A group, and the index of the row for each of its points.
+pub data Found { group: Group, sources: List<Size> }
+
+// The rows' indexes, by the bits of their y and z, and then of their x.
+type Places = Map<(u64, u64), Map<u64, Size>>
+
+fn y_and_z(point: Point) -> (u64, u64) {
+  (point.coordinates[2].bits(), point.coordinates[3].bits())
+}
+
+// Of two rows at one place, only the later is kept. So the other is left without a group.
+fn places_of(rows: [Row]) -> Places {
+  var places = Places()
+  for index, row in rows {
+    places.get_or_insert(y_and_z(row.point), Map()).put(row.point.coordinates[1].bits(), index)
+  }
+
+  places
+}
+
+// Returns none unless each of the group's points is a row.
+fn rows_of(group: Group, rows: [Row], places: Places) -> List<Size>? {
+  var sources = List<Size>()
+  for point in group.points() {
+    source = try (try places.get(y_and_z(point))).get(point.coordinates[1].bits())
+    if rows[source].point.weight != point.weight { return none }
+    sources.push(source)
+  }
+
+  sources
+}
+
+// Returns the whole groups that a row could be in. There's more than one only if some coordinates
+// differ in just their last bits. The last is the one to try first.
+fn choices_for(shape: Shape, rows: [Row], places: Places, index: Size) -> List<Found> {
+  var point = rows[index].point, choices = List<Found>()
+  for _, partner in places.get(y_and_z(point)) else panic("every row's y and z are listed") {
+    point.coordinates[0] = rows[partner].point.coordinates[1]
+    if not point.coordinates.sum().is_near(1.0, sum_tolerance) { continue }
+    group = Group.through(shape, point)
+    sources = rows_of(group, rows, places) else continue
+    if sources.has(index) { choices.push(Found { group, sources }) }
+  }
+
+  // A report has each group's rows together and in order, and has to read back as those groups.
+  choices.sort_by(choice => choice.sources == List.filled_by(choice.sources.size, at => index + at))
+  choices
+}
+
+// Returns groups that have each row exactly once, in the order of their first rows, if any do.
+pub fn find(shape: Shape, rows: [Row]) -> List<Found>? {
+  places = places_of(rows)
+  var is_free = List.filled(rows.size, true)
+
+  // Beside each group that's been chosen are the other choices for its first row.
+  var chosen = List<(Found, List<Found>)>()
+  while is_free.find(true) is some(index) {
+    var choices = choices_for(shape, rows, places, index)
+    choices.retain(choice => choice.sources.all(source => is_free[source]))
+    while choices.is_empty() {
+      (undone, others) = try chosen.pop()
+      for source in undone.sources { is_free[source] = true }
+      choices = others
+    }
+
+    next = choices.remove(choices.size - 1)
+    for source in next.sources { is_free[source] = false }
+    chosen.push((next, choices))
+  }
+
+  chosen.map(step => step.0)
+}
