@@ -1,6 +1,6 @@
 // Why a given rule can't be used. Lines are counted from 1.
 import printf
-import ./shapes { Shape }
+import ./shapes { Degree, Shape }
 
 pub table Asymmetry | wording: Str {
   missing           | "a point missing"
@@ -15,6 +15,7 @@ pub type Refusal =
   | not_inside(line: Size)
   | wrong_sum(F64, Shape)
   | not_symmetric(line: Size, Asymmetry)
+  | unsolved(Degree)
 
 // Returns 2 for what isn't a table at all, and 1 for a table that isn't a rule.
 pub fn Refusal.exit_code(self) -> u8 {
@@ -34,5 +35,6 @@ pub fn Refusal.message(self) -> Text {
       "the weights add up to {digits}, but their sum has to be 1 or 1/{shape.per_cube}, within 0.1%"
     }
     :not_symmetric(line, flaw) => "line {line}: not symmetric, as its group has {flaw.wording}"
+    :unsolved(degree) => "the given rule's groups couldn't be solved at degree {degree}"
   }
 }

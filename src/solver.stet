@@ -153,6 +153,19 @@ pub fn solve(basis: Symmetric, take groups: List<Group>) -> List<Group> {
   }
 }
 
+// Solves groups that came from outside. Their coordinates may not quite add up to 1, or may be just
+// at the margin, and `solve` mends that only in a step that it takes.
+pub fn polish(basis: Symmetric, take groups: List<Group>) -> List<Group> {
+  claim shapes.kinds_of(result) == shapes.kinds_of(old groups)
+
+  for edit group in groups {
+    bounce_off_margin(edit group)
+    group.normalize()
+  }
+
+  solve(basis, groups)
+}
+
 // Returns each group's leverage: the share of a small loss in its weight that the shortest step
 // would put straight back. It's near 0 if other changes can make up for the loss, and 1 if none
 // can.

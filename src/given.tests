@@ -1,0 +1,63 @@
+import random
+import ./published
+import ./reading
+import ./shapes { Degree, Shape }
+
+fn start_from(shape: Shape, degree: Degree, contents: Str) -> Start {
+  table = Table(shape, reading.rows_in(shape, contents))
+  start(Standard(shape, degree), Symmetric(shape, degree), table)
+}
+
+fn numbers_of(shape: Shape, point: Point) -> List<F64> { point.position(shape) + [point.weight] }
+
+test "numbers that pass aren't changed, at their own degree or a lower one" {
+  shape = each(Shape.all)
+  groups = published.of_degree_5(shape)
+  begun = start_from(shape, each(5, 2), published.typed(shape, shapes.points_of(groups), 30))
+  expect begun.adjustment is none and begun.rule.groups == groups
+}
+
+test "a rounded rule gets its digits back, and the adjustment is the largest change to a row" (
+  shape: Shape,
+  seed: u8,
+) {
+  var points = shapes.points_of(published.of_degree_5(shape)), rng = random.new(seed)
+  rng.shuffle(edit points)
+  scale = each(1.0, 1.0005, 1.0 / F64(shape.per_cube))
+  scaled = points.map(point => Point { ..point, weight: scale * point.weight })
+  contents = published.typed(shape, scaled, each(8, 9, 11))
+  begun = start_from(shape, 5, contents)
+  expect begun.rule.points.size == points.size
+
+  var largest = 0.0
+  for index, line in contents.lines() {
+    var row = line.words().map(word => word.to_float() else panic("that's not a number"))
+    if scale < 1.0 { row[shape.corners - 1] *= F64(shape.per_cube) }
+    solved = begun.rule.points.first_where(point => change(point, points[index]) < 1e-13)
+      else panic("a published point is missing")
+    for at, number in numbers_of(shape, solved) { largest = max(largest, (number - row[at]).abs()) }
+  }
+
+  expect begun.adjustment == largest and largest > 0.0
+}
+
+test "a table that's a bit short of symmetric is adjusted, though its groups would pass" {
+  third = "0.3333333333333333"
+  contents = "0.25 0.25 {third}\n0.25 0.5 {third}\n0.5000000000000001 0.25 {third}"
+  expect start_from(:triangle, 1, contents).adjustment is some(moved) and 0.0 < moved < 1e-15
+}
+
+test "a group that's just at the margin passes, or is solved inside it" {
+  third = "0.3333333333333333"
+  rest = "1e-9 1e-9 {third}\n1e-9 0.999999998 {third}\n"
+  expect start_from(:triangle, 1, rest + "0.999999998 1e-9 {third}").adjustment is none
+
+  // The first coordinates round to less than the margin, and the rule is exact with no step.
+  last_row = "0.999999998 1e-9 0.33333333333333337"
+  expect start_from(:triangle, 1, rest + last_row).adjustment is some(moved) and moved < 1e-11
+}
+
+test "groups that can't reach the degree are refused" {
+  contents = published.typed(:triangle, shapes.points_of(published.radon()), each(9, 30))
+  expect start_from(:triangle, 6, contents) fails Refusal.unsolved(6)
+}
