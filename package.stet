@@ -1,5 +1,7 @@
 stet 55 sha384:26ddffcae810c9e652173bd82c143449b901fbec22662ef3d37be99e9c436ea6b13803723d2f2c6d0cbd96cded67af8a
 
-// The program only prints. It may not use files, the network or other programs.
+// The program reads only the rule that it's given, and prints. It may not change files, or use the
+// network or other programs.
 limits src/main.stet
+  may read $--from
   may run nothing

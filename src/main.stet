@@ -1,22 +1,44 @@
 // cubature SHAPE DEGREE
 //
-// Reads the command line, runs the search and prints its report.
+// Reads the command line and any rule that it names, runs the search and prints its report.
 import cli
 import io
+import system
+import ./grouping { Table }
+import ./reading
+import ./refusal { Refusal }
 import ./report
-import ./search { Attempts, Outcome, Request }
+import ./search { Outcome, Request }
 import ./shapes { Degree, Shape }
+
+const default_attempts = 64
 
 // Finds a symmetric integration rule with few points, all inside the shape and of positive weight,
 // that's exact for polynomials up to DEGREE. SHAPE is triangle or tetrahedron.
+//
+// With --from, it checks the rule in FILE, solves it again if it has to, and removes what it can.
+// FILE is an earlier report, or has a row for each point: x, y, a tetrahedron's z, and a weight.
+// The weights add up to 1, or to the shape's area or volume. --attempts is then 0 by default, and
+// may be 0. Any attempts compete with the given rule.
 data Options {
   shape: Shape,
   degree: Degree,
-  attempts: Attempts = 64,  // how many starting rules to try
-  seed: Int = 1,            // chooses the starting rules
+  attempts: Int?,         // how many starting rules to try (64 by default, and at least 1)
+  seed: Int = 1,          // chooses the starting rules
+  from: cli.FileOrDash?,  // start from this rule
+}
+  where from is not none or (attempts else 1) >= 1, "--attempts must be at least 1",
+    (attempts else 0) >= 0, "--attempts must be at least 0"
+
+Options is cli.Cli { shape as "SHAPE", degree as "DEGREE", from as "--from FILE" }
+
+fn read_table(shape: Shape, file: Path?) -> Table {
+  Table(shape, reading.rows_in(shape, io.reader_or_stdin(file).read_all()))
 }
 
-Options is cli.Cli { shape as "SHAPE", degree as "DEGREE" }
+fn refuse(reason: Refusal) -> u8 {
+  io.report(reason.exit_code(), "cubature: {system.unquoted_line(reason.message())}")
+}
 
 // Prints what the search found, and returns the exit code.
 fn finish(request: Request, found: Outcome?) -> u8 {
@@ -30,22 +52,26 @@ fn finish(request: Request, found: Outcome?) -> u8 {
 }
 
 fn main() -> u8 {
-  // A valid command line leads to a search, which is the one that was asked for.
+  // A valid command line leads to a search, which is the one that was asked for, unless it names a
+  // rule that can't be used.
   claim cli.read<Options> called
-  claim after cli.read<Options>(_, _, _, _, _) returned _ { search.run called }
-  claim before search.run(request, _) {
+  claim after cli.read<Options>(_, _, _, _, _) returned asked {
+    search.run called or asked.from is not none
+  }
+
+  claim before search.run(request, table, _) {
     any cli.read<Options>(_, _, _, _, _) returned asked {
       request == Request {
         shape: asked.shape,
         degree: asked.degree,
-        attempts: asked.attempts,
+        attempts: asked.attempts else (if asked.from is none { 64 } else { 0 }),
         seed: asked.seed,
-      }
+      } and (table is none) == (asked.from is none)
     }
   }
 
   // It ends with 0 only if it found a rule, and printed the whole report of it and nothing else.
-  claim every search.run(request, _) returned found {
+  claim every search.run(request, _, _) returned found {
     match found {
       some(outcome) =>
         result == 3 or (result == 0 and io.printed() == report.text(request, outcome).bytes)
@@ -53,10 +79,22 @@ fn main() -> u8 {
     }
   }
 
-  Options { shape, degree, attempts, seed } = cli.read<Options>("cubature") catch e {
+  Options { shape, degree, attempts, seed, from } = cli.read<Options>("cubature") catch e {
     return cli.report(e)
   }
 
-  request = Request { shape, degree, attempts, seed }
-  finish(request, search.run(request))
+  var table: Table? = none
+  if from is some(file) {
+    table = read_table(shape, file.path()) catch e {
+      return match e {
+        io.Error(reason) => io.report(2, "cubature: {reason}")
+        Refusal(reason) => refuse(reason)
+      }
+    }
+  }
+
+  usual_attempts = if from is none { default_attempts } else { 0 }
+  request = Request { shape, degree, attempts: attempts else usual_attempts, seed }
+  found = search.run(request, table) catch reason { return refuse(reason) }
+  finish(request, found)
 }

@@ -184,6 +184,8 @@ test "a bad command line is refused" with scenarios {
     ("triangle 501", "DEGREE must be 0 to 500"),
     ("triangle 2.5", "DEGREE has to be an integer"),
     ("triangle 3 --attempts 0", "--attempts must be at least 1"),
+    ("triangle 3 --attempts -1", "--attempts must be at least 1"),
+    ("triangle 3 --from - --attempts -1", "--attempts must be at least 0"),
   )
   with_tool(() => {
     expect run_command(arguments)
@@ -208,5 +210,76 @@ test "output that can't be written ends the tool with 3" with scenarios {
     process = start_command("triangle 1 --attempts 1")
     process.close_output()
     expect process.wait_for_exit(1m) == 3
+  })
+}
+
+test "a given rule's line says how it was changed" with scenarios {
+  with_tool(() => {
+    printed = run_command("triangle 1 --from -", input: "0.333333333 0.333333333 1").stdout
+    expect printed.lines()[..2] == [
+      "triangle, degree 1: 1 point in 1 group",
+      "Given rule: 1 point, adjusted by 3.3e-10, ended with 1.",
+    ]
+    expect printed.lines()[2].starts_with("Largest error ")
+  })
+}
+
+test "the attempts that reached the size don't include the given rule, and may be none"
+    with scenarios {
+  with_tool(() => {
+    best = run_command("triangle 6 --attempts 8").stdout
+    expect best.starts_with("triangle, degree 6: 12 points")
+    expect run_command("triangle 6 --attempts 1 --seed 2").stdout
+      .starts_with("triangle, degree 6: 13 points")
+    expect run_command("triangle 6 --attempts 1 --seed 2 --from -", input: best).stdout
+        .lines()[1..3]
+      == [
+        "Given rule: 12 points, passed unchanged, ended with 12.",
+        "Reached by 0 of 1 attempt, with seed 2.",
+      ]
+  })
+}
+
+test "a report reads back with the same Groups, Points and Errors" (
+  shape: Shape,
+  degree: SmallDegree,
+  seed: Int,
+) with scenarios {
+  with_tool(() => {
+    first = run_command("{shape.name} {degree} --attempts 1 --seed={seed}").stdout
+    again = run_command("{shape.name} {degree} --from - --attempts 0", input: first).stdout
+    size = rows_under("Points", first).size
+    expect again.lines()[1].ends_with(", passed unchanged, ended with {size}.")
+    expect again.split_text("\n\n").list()[1..4] == first.split_text("\n\n").list()[1..4]
+  })
+}
+
+test "a given rule that's refused gets one message and no report, even with attempts"
+    with scenarios {
+  (input, exit_code, message) = each(
+    ("# nothing", 2, "the given rule has no rows"),
+    ("\n0.2 0.2", 2, "line 2: expected a row of 3 finite numbers"),
+    ("\n0.2 0.2 0", 1, "line 2: the weight isn't positive"),
+    ("\n0.5 0.5 1", 1, "line 2: a barycentric coordinate is under 1e-9"),
+    (
+      "0.2 0.2 0.6\n0.3 0.3 0.3",
+      1,
+      "the weights add up to 0.9, but their sum has to be 1 or 1/2, within 0.1%",
+    ),
+    ("\n0.2 0.2 1", 1, "line 2: not symmetric, as its group has a point missing"),
+    ("0.333333333 0.333333333 1", 1, "the given rule's groups couldn't be solved at degree 2"),
+  )
+  with_tool(() => {
+    expect run_command("triangle 2 --from - --attempts 4", input: input)
+      == CommandResult { exit_code, stderr: "cubature: {message}\n" }
+  })
+}
+
+test "a file that can't be read ends the tool with 2" with scenarios {
+  with_tool(() => {
+    expect run_command("triangle 2 --from absent.txt") == CommandResult {
+      exit_code: 2,
+      stderr: "cubature: \"absent.txt\": no such file or folder\n",
+    }
   })
 }

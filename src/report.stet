@@ -3,7 +3,7 @@ import printf
 import unicode
 import ./acceptance { Rule }
 import ./elimination { Elimination }
-import ./search { Outcome, Request }
+import ./search { GivenResult, Outcome, Request }
 
 // Seventeen digits always read back as the very same number.
 fn exact(number: F64) -> Text { printf.format_double(number, 'e', 16) }
@@ -26,15 +26,28 @@ fn size_of(rule: Rule) -> Text {
   "{counted(rule.points.size, "point")} in {counted(rule.groups.size, "group")}"
 }
 
+fn given_line(own: GivenResult) -> Text {
+  fate = if own.adjustment is some(change) {
+    "adjusted by {rough(change)}"
+  } else {
+    "passed unchanged"
+  }
+
+  "Given rule: {counted(own.points, "point")}, {fate}, ended with {own.ended_with}.\n"
+}
+
+fn attempts_line(request: Request, outcome: Outcome) -> Text {
+  ties = outcome.sizes.count(size => size == outcome.best.rule.points.size)
+  "Reached by {ties} of {counted(request.attempts, "attempt")}, with seed {request.seed}.\n"
+}
+
 fn summary(request: Request, outcome: Outcome) -> Text {
   rule = outcome.best.rule
-  ties = outcome.sizes.count(size => size == rule.points.size)
-  """
-    {rule.shape.name}, degree {rule.degree}: {size_of(rule)}
-    Reached by {ties} of {counted(request.attempts, "attempt")}, with seed {request.seed}.
-    Largest error {rough(rule.error())}. Smallest barycentric coordinate {rough(rule.clearance())}.
-
-    """
+  var lines = "{rule.shape.name}, degree {rule.degree}: {size_of(rule)}\n"
+  if outcome.given is some(own) { lines += given_line(own) }
+  if request.attempts > 0 { lines += attempts_line(request, outcome) }
+  (error, clearance) = (rough(rule.error()), rough(rule.clearance()))
+  lines + "Largest error {error}. Smallest barycentric coordinate {clearance}.\n"
 }
 
 fn groups_section(rule: Rule) -> Text {

@@ -3,6 +3,8 @@ import parallel
 import random
 import ./acceptance { Rule, Standard }
 import ./elimination { Elimination }
+import ./given
+import ./grouping { Table }
 import ./shapes { Degree, Shape }
 import ./starting
 import ./symmetric { Symmetric }
@@ -10,14 +12,23 @@ import ./symmetric { Symmetric }
 // Only this many attempts are held in memory at once.
 const default_batch_size = 256
 
-pub type Attempts = Int where it >= 1
+pub type Attempts = Int where it >= 0
+type BatchSize = Int where it >= 1
 
 pub data Request { shape: Shape, degree: Degree, attempts: Attempts, seed: Int }
 
+// What became of the given rule, whether or not it won.
+pub data GivenResult { points: Size, adjustment: F64?, ended_with: Size }
+
 // `sizes` has the final point count of each attempt that found a starting rule.
-pub type Outcome { pub readonly best: Elimination, pub readonly sizes: List<Size> }
-  claim @sizes.has(@best.rule.points.size)
+pub type Outcome {
+  pub readonly best: Elimination,
+  pub readonly sizes: List<Size>,
+  pub readonly given: GivenResult? = none,
+}
+  claim @sizes.has(@best.rule.points.size) or @given?.ended_with == @best.rule.points.size
   claim every size in @sizes { @best.rule.points.size <= size }
+  claim if @given is some(own) { @best.rule.points.size <= own.ended_with <= own.points }
 
 // Each attempt has its own random numbers, so the number of cores changes nothing.
 fn attempt(standard: Standard, basis: Symmetric, seed: Int, number: Int) -> Elimination? {
@@ -30,6 +41,14 @@ fn attempt(standard: Standard, basis: Symmetric, seed: Int, number: Int) -> Elim
 
   var rng = random.stream(seed, number)
   elimination.eliminate(standard, basis, try starting.generous_rule(standard, basis, edit rng))
+}
+
+// Returns the outcome of the given rule alone, before any attempt.
+fn from_table(standard: Standard, basis: Symmetric, table: Table) -> Outcome {
+  given.Start { rule, adjustment } = given.start(standard, basis, table)
+  best = elimination.eliminate(standard, basis, rule)
+  own = GivenResult { points: table.rows.size, adjustment, ended_with: best.rule.points.size }
+  Outcome { best, sizes: [], given: own }
 }
 
 // Of two rules of one size, the better one keeps further from the boundary.
@@ -52,28 +71,36 @@ spec fn accounts_for(outcome: Outcome?, ended: Elimination?) -> Bool {
   outcome is some(kept) and kept.best.rule.points.size <= done.rule.points.size
 }
 
-// Returns none if no attempt found a starting rule.
-pub fn run(request: Request, batch_size: Attempts = default_batch_size) -> Outcome? {
-  claim if result is some(outcome) {
+// Returns none if no rule was given and no attempt found one. If the given rule can't be solved, it
+// fails before making any attempt.
+pub fn run(
+  request: Request,
+  table: Table? = none,
+  batch_size: BatchSize = default_batch_size,
+) -> Outcome? {
+  claim if succeeds and result is some(outcome) {
     outcome.best.rule.shape == request.shape and outcome.best.rule.degree == request.degree
   }
 
   // No attempt is overlooked, even after one that found nothing.
-  claim every number in 0..request.attempts {
-    accounts_for(
-      result,
-      attempt(
-        Standard(request.shape, request.degree),
-        Symmetric(request.shape, request.degree),
-        request.seed,
-        number,
-      ),
-    )
+  claim if succeeds {
+    every number in 0..request.attempts {
+      accounts_for(
+        result,
+        attempt(
+          Standard(request.shape, request.degree),
+          Symmetric(request.shape, request.degree),
+          request.seed,
+          number,
+        ),
+      )
+    }
   }
 
   standard = Standard(request.shape, request.degree)
   basis = Symmetric(request.shape, request.degree)
   var outcome: Outcome? = none
+  if table is some(typed) { outcome = from_table(standard, basis, typed) }
   for first in 0..request.attempts by batch_size {
     invariant every number in 0..first {
       accounts_for(outcome, attempt(standard, basis, request.seed, number))

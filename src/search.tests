@@ -1,5 +1,8 @@
-fn outcome_of(request: Request, batch_size: Attempts = 4) -> Outcome {
-  run(request, batch_size) else panic("no rule was found")
+import ./published
+import ./reading
+
+fn outcome_of(request: Request, batch_size: BatchSize = 4) -> Outcome {
+  run(request, none, batch_size) else panic("no rule was found")
 }
 
 fn on_medians(a: F64, weight: F64) -> shapes.Group {
@@ -61,4 +64,38 @@ test "another seed starts from another rule" {
 test "a group near the boundary doesn't keep the others from going" {
   outcome = outcome_of(Request { shape: :triangle, degree: 15, attempts: 1, seed: 271 })
   expect outcome.best.rule.points.size == 49
+}
+
+fn outcome_from(request: Request, groups: [shapes.Group]) -> Outcome {
+  contents = published.typed(request.shape, shapes.points_of(groups), 30)
+  table = Table(request.shape, reading.rows_in(request.shape, contents))
+  run(request, table, batch_size: 2) else panic("a given rule always leaves one")
+}
+
+test "a rule of a higher degree starts the history, and is shrunk" {
+  outcome =
+    outcome_from(Request { shape: :triangle, degree: 2, attempts: 0, seed: 1 }, published.radon())
+  expect outcome.best.start.groups == published.radon() and outcome.sizes.is_empty()
+  expect outcome.best.rule.points.size == 3
+  expect outcome.given == GivenResult { points: 7, adjustment: none, ended_with: 3 }
+}
+
+test "a given rule competes with the seed's own attempts, as the earliest" (
+  seed: Int,
+  other_seed: Int,
+  attempts: Few,
+) {
+  request = Request { shape: :triangle, degree: 7, attempts, seed }
+  groups = outcome_of(Request { ..request, attempts: 1, seed: other_seed }).best.rule.groups
+  (own, found) = (outcome_from(Request { ..request, attempts: 0 }, groups), outcome_of(request))
+  both = outcome_from(request, groups)
+  expect both.sizes == found.sizes and both.given == own.given
+  expect both.best
+    == [own.best, found.best].min_by(done => (done.rule.points.size, -done.rule.clearance()))
+}
+
+test "a given rule wins a tie with the attempt that found it" {
+  request = Request { shape: :triangle, degree: 6, attempts: 4, seed: 1 }
+  found = outcome_of(request).best.rule
+  expect outcome_from(request, found.groups).best.start == found
 }
