@@ -1,6 +1,6 @@
 // These tests run the real main on a simulated machine, and judge only what it prints.
 import printf
-import server/scenarios { CommandResult, run_command, start_command }
+import server/scenarios { CommandResult, run_command, start_command, write_file }
 
 fn with_tool(scene: fn()) { scenarios.run(main, autostart: false, scene) }
 
@@ -282,4 +282,263 @@ test "a file that can't be read ends the tool with 2" with scenarios {
       stderr: "cubature: \"absent.txt\": no such file or folder\n",
     }
   })
+}
+
+// The rest are the cases that came with the ticket for --from.
+
+fn expect_report(arguments: Str, expected: Str, input: Str = "") {
+  expect run_command(arguments, input: input) == CommandResult { exit_code: 0, stdout: expected }
+}
+
+test "a report that's given back wins the tie with the attempts that found it" with scenarios {
+  tables = """
+    Largest error 1.3e-15. Smallest barycentric coordinate 5.3e-02.
+
+    Groups (each has every order of its barycentric coordinates)
+    group  kind  points                  weight                      b0                      b1                      b2
+        1   s21       3  5.0844906370206853e-02  6.3089014491502268e-02  6.3089014491502268e-02  8.7382197101699555e-01
+        2   s21       3  1.1678627572637935e-01  2.4928674517091048e-01  2.4928674517091048e-01  5.0142650965817903e-01
+        3  s111       6  8.2851075618373585e-02  5.3145049844816973e-02  6.3650249912139867e-01  3.1035245103378445e-01
+
+    Points (the weights add up to 1)
+                         x                       y                  weight
+    6.3089014491502268e-02  8.7382197101699555e-01  5.0844906370206853e-02
+    8.7382197101699555e-01  6.3089014491502268e-02  5.0844906370206853e-02
+    6.3089014491502268e-02  6.3089014491502268e-02  5.0844906370206853e-02
+    2.4928674517091048e-01  5.0142650965817903e-01  1.1678627572637935e-01
+    5.0142650965817903e-01  2.4928674517091048e-01  1.1678627572637935e-01
+    2.4928674517091048e-01  2.4928674517091048e-01  1.1678627572637935e-01
+    6.3650249912139867e-01  3.1035245103378445e-01  8.2851075618373585e-02
+    3.1035245103378445e-01  6.3650249912139867e-01  8.2851075618373585e-02
+    5.3145049844816973e-02  3.1035245103378445e-01  8.2851075618373585e-02
+    3.1035245103378445e-01  5.3145049844816973e-02  8.2851075618373585e-02
+    5.3145049844816973e-02  6.3650249912139867e-01  8.2851075618373585e-02
+    6.3650249912139867e-01  5.3145049844816973e-02  8.2851075618373585e-02
+
+    Errors (each has to be at most 1.0e-12)
+    degree  monomial  orthonormal
+         0   0.0e+00      0.0e+00
+         1   3.3e-16      8.3e-17
+         2   1.7e-16      1.1e-16
+         3   6.2e-16      1.7e-16
+         4   6.2e-16      3.4e-16
+         5   5.5e-16      8.0e-16
+         6   8.2e-16      1.3e-15
+
+
+    """
+  history = """
+    Removals (starting from 64 points in 17 groups)
+    step  kind  points   weight  usefulness  refused  left    error
+       1  s111       6  3.7e-03     2.3e-02        0    58  1.6e-15
+       2   s21       3  7.5e-04     3.1e-02        0    55  1.6e-15
+       3  s111       6  6.1e-03     3.6e-02        0    49  1.4e-15
+       4  s111       6  2.6e-02     4.0e-02        0    43  1.9e-15
+       5  s111       6  1.6e-02     5.1e-02        0    37  2.3e-15
+       6   s21       3  5.5e-03     6.0e-02        0    34  2.0e-15
+       7   s21       3  4.4e-03     7.1e-02        0    31  2.5e-15
+       8   s21       3  3.1e-02     7.2e-02        0    28  2.3e-15
+       9   s21       3  1.6e-02     9.2e-02        0    25  1.8e-15
+      10   s21       3  3.4e-02     1.0e-01        0    22  1.8e-15
+      11   s21       3  3.5e-02     1.2e-01        1    19  2.0e-15
+      12   s21       3  2.2e-02     1.7e-01        1    16  2.4e-15
+      13   s21       3  6.4e-02     1.8e-01        1    13  8.8e-16
+      14    s3       1  5.2e-02     2.7e-01        2    12  1.3e-15
+
+    """
+  summary = """
+    triangle, degree 6: 12 points in 3 groups
+    Given rule: 12 points, passed unchanged, ended with 12.
+    Reached by 31 of 64 attempts, with seed 1.
+
+    """
+  no_history = """
+    Removals (starting from 12 points in 3 groups)
+    step  kind  points  weight  usefulness  refused  left  error
+
+    """
+  old_summary = """
+    triangle, degree 6: 12 points in 3 groups
+    Reached by 31 of 64 attempts, with seed 1.
+
+    """
+  with_tool(() => {
+    write_file("best.txt", old_summary + tables + history)
+    expect_report("triangle 6 --from best.txt --attempts 64", summary + tables + no_history)
+  })
+}
+
+test "a Fortran table on standard input, weighted by area, passes unchanged" with scenarios {
+  input = "# weights add up to the area\r\n"
+    + "1.6666666666666666D-01, 1.6666666666666666D-01, 1.6666666666666666D-01\r\n"
+    + "\r\n"
+    + "6.6666666666666663d-01,1.6666666666666666D-01,1.6666666666666666D-01  # near (1, 0)\r\n"
+    + "  1.6666666666666666D-01\t6.6666666666666663d-01\t0.16666666666666666"
+  expected = """
+    triangle, degree 2: 3 points in 1 group
+    Given rule: 3 points, passed unchanged, ended with 3.
+    Largest error 1.9e-16. Smallest barycentric coordinate 1.7e-01.
+
+    Groups (each has every order of its barycentric coordinates)
+    group  kind  points                  weight                      b0                      b1                      b2
+        1   s21       3  3.3333333333333331e-01  1.6666666666666666e-01  1.6666666666666666e-01  6.6666666666666663e-01
+
+    Points (the weights add up to 1)
+                         x                       y                  weight
+    1.6666666666666666e-01  6.6666666666666663e-01  3.3333333333333331e-01
+    6.6666666666666663e-01  1.6666666666666666e-01  3.3333333333333331e-01
+    1.6666666666666666e-01  1.6666666666666666e-01  3.3333333333333331e-01
+
+    Errors (each has to be at most 1.0e-12)
+    degree  monomial  orthonormal
+         0   0.0e+00      0.0e+00
+         1   0.0e+00      0.0e+00
+         2   0.0e+00      1.9e-16
+
+    Removals (starting from 3 points in 1 group)
+    step  kind  points  weight  usefulness  refused  left  error
+
+    """
+  with_tool(() => expect_report("triangle 2 --from -", expected, input))
+}
+
+test "a given rule loses the groups that it doesn't need" with scenarios {
+  rows = """
+    0.25 0.25 0.25 0.5
+    0.125 0.125 0.625 0.125
+    0.125 0.625 0.125 0.125
+    0.625 0.125 0.125 0.125
+    0.125 0.125 0.125 0.125
+
+    """
+  expected = """
+    tetrahedron, degree 1: 1 point in 1 group
+    Given rule: 5 points, passed unchanged, ended with 1.
+    Largest error 2.2e-16. Smallest barycentric coordinate 2.5e-01.
+
+    Groups (each has every order of its barycentric coordinates)
+    group  kind  points                  weight                      b0                      b1                      b2                      b3
+        1    s4       1  9.9999999999999978e-01  2.5000000000000000e-01  2.5000000000000000e-01  2.5000000000000000e-01  2.5000000000000000e-01
+
+    Points (the weights add up to 1)
+                         x                       y                       z                  weight
+    2.5000000000000000e-01  2.5000000000000000e-01  2.5000000000000000e-01  9.9999999999999978e-01
+
+    Errors (each has to be at most 1.0e-12)
+    degree  monomial  orthonormal
+         0   2.2e-16      0.0e+00
+         1   2.2e-16      0.0e+00
+
+    Removals (starting from 5 points in 2 groups)
+    step  kind  points   weight  usefulness  refused  left    error
+       1   s31       4  1.2e-01     1.2e-01        0     1  2.2e-16
+
+    """
+  with_tool(() => {
+    write_file("five.txt", rows)
+    expect_report("tetrahedron 1 --from five.txt", expected)
+  })
+}
+
+test "an attempt beats a given rule that can't shrink" with scenarios {
+  rows = """
+    0.659027622374092 0.231933368553031 0.16666666666666666
+    0.659027622374092 0.109039009072877 0.16666666666666666
+    0.231933368553031 0.659027622374092 0.16666666666666666
+    0.231933368553031 0.109039009072877 0.16666666666666666
+    0.109039009072877 0.659027622374092 0.16666666666666666
+    0.109039009072877 0.231933368553031 0.16666666666666666
+
+    """
+  expected = """
+    triangle, degree 2: 3 points in 1 group
+    Given rule: 6 points, passed unchanged, ended with 6.
+    Reached by 63 of 64 attempts, with seed 1.
+    Largest error 4.4e-16. Smallest barycentric coordinate 1.7e-01.
+
+    Groups (each has every order of its barycentric coordinates)
+    group  kind  points                  weight                      b0                      b1                      b2
+        1   s21       3  3.3333333333333331e-01  1.6666666666666669e-01  1.6666666666666669e-01  6.6666666666666674e-01
+
+    Points (the weights add up to 1)
+                         x                       y                  weight
+    1.6666666666666669e-01  6.6666666666666674e-01  3.3333333333333331e-01
+    6.6666666666666674e-01  1.6666666666666669e-01  3.3333333333333331e-01
+    1.6666666666666669e-01  1.6666666666666669e-01  3.3333333333333331e-01
+
+    Errors (each has to be at most 1.0e-12)
+    degree  monomial  orthonormal
+         0   0.0e+00      0.0e+00
+         1   1.7e-16      1.1e-16
+         2   1.7e-16      4.4e-16
+
+    Removals (starting from 28 points in 8 groups)
+    step  kind  points   weight  usefulness  refused  left    error
+       1  s111       6  1.1e-02     1.7e-02        0    22  5.9e-16
+       2   s21       3  5.8e-03     2.7e-02        0    19  4.5e-16
+       3   s21       3  1.4e-02     3.9e-02        0    16  3.5e-16
+       4  s111       6  4.3e-02     4.3e-02        0    10  5.2e-16
+       5   s21       3  7.0e-02     7.7e-02        0     7  3.0e-16
+       6   s21       3  1.4e-01     1.4e-01        0     4  1.7e-16
+       7    s3       1  2.7e-01     3.5e-01        1     3  4.4e-16
+
+    """
+  with_tool(() => {
+    write_file("six.txt", rows)
+    expect_report("triangle 2 --from six.txt --attempts 64", expected)
+  })
+}
+
+fn expect_refusal(arguments: Str, rows: Str, exit_code: u8, words: Str) {
+  with_tool(() => {
+    write_file("rule.txt", rows)
+    ran = run_command("{arguments} --from rule.txt")
+    expect ran.exit_code == exit_code and ran.stdout == "" and ran.stderr.contains(words)
+  })
+}
+
+test "an exact rule with a negative weight is refused" with scenarios {
+  rows = """
+    # exact, but one weight is negative
+    0.2 0.2 0.5208333333333334
+    0.6 0.2 0.5208333333333334
+    0.2 0.6 0.5208333333333334
+
+    0.3333333333333333 0.3333333333333333 -0.5625
+
+    """
+  expect_refusal("triangle 3", rows, 1, "line 6")
+}
+
+test "a rule without mirror symmetry is refused" with scenarios {
+  rows = """
+    0.1 0.3 0.3333333333333333
+    0.3 0.6 0.3333333333333333
+    0.6 0.1 0.3333333333333333
+
+    """
+  expect_refusal("triangle 1", rows, 1, "not symmetric")
+}
+
+test "a rule that's too small for the degree is refused, even with attempts" with scenarios {
+  rows = """
+    0.166666667 0.166666667 0.333333333
+    0.666666667 0.166666667 0.333333333
+    0.166666667 0.666666667 0.333333333
+
+    """
+  expect_refusal("triangle 5 --attempts 4", rows, 1, "degree")
+}
+
+test "a short row is refused" with scenarios {
+  rows = """
+    # x y z weight
+    0.25 0.25 0.25 0.5
+    0.125 0.125 0.125
+    0.125 0.625 0.125 0.125
+    0.625 0.125 0.125 0.125
+    0.125 0.125 0.625 0.125
+
+    """
+  expect_refusal("tetrahedron 1", rows, 2, "line 3")
 }
