@@ -25,13 +25,42 @@ fn largest_change(table: Table, rule: Rule) -> F64 {
   largest
 }
 
+spec fn has_numbers_of(point: Point, row: Point) -> Bool {
+  point.coordinates[1] == row.coordinates[1]
+    and point.coordinates[2] == row.coordinates[2]
+    and point.coordinates[3] == row.coordinates[3]
+    and point.weight == row.weight
+}
+
 // Returns the table's own numbers as a rule, if they meet the standard.
 fn unchanged(standard: Standard, table: Table) -> Rule? {
   rule = standard.accept(table.groups) catch _ { return none }
-  if largest_change(table, rule) == 0.0 { rule } else { none }
+  for at, point in rule.points {
+    row = table.rows[table.sources[at]].point
+    if point.coordinates[1..] != row.coordinates[1..] or point.weight != row.weight { return none }
+  }
+
+  rule
 }
 
 pub fn start(standard: Standard, basis: Symmetric, table: Table) -> Start {
+  claim if succeeds {
+    result.rule.shape == standard.shape and result.rule.degree == standard.degree
+  }
+
+  // The rule has the table's groups, and a point for each row.
+  claim if succeeds {
+    shapes.kinds_of(result.rule.groups) == shapes.kinds_of(table.groups)
+      and result.rule.points.size == table.rows.size
+  }
+
+  // If it's said to be unchanged, each point has the very numbers of its row.
+  claim if succeeds and result.adjustment is none {
+    every at, point in result.rule.points {
+      has_numbers_of(point, table.rows[table.sources[at]].point)
+    }
+  }
+
   if unchanged(standard, table) is some(rule) { return Start { rule, adjustment: none } }
 
   rule = standard.accept(solver.polish(basis, table.groups)) catch _ {

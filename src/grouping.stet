@@ -13,6 +13,11 @@ pub type Table {
   pub readonly groups: List<Group>,
   pub readonly sources: List<Size>,
 }
+  // Each row is exactly one point, and each point is a row.
+  claim @sources.size == shapes.kinds_of(@groups).sum(kind => kind.size)
+  claim @sources.size == @rows.size and @sources.all_distinct(source => source)
+  claim every source in @sources { source < @rows.size }
+  claim every index in 0..@rows.size { @sources.has(index) }
 
 // Returns the largest difference in any coordinate.
 fn gap(a: Coordinates, b: Coordinates) -> F64 {
@@ -73,10 +78,17 @@ fn close_groups(shape: Shape, rows: [Row]) -> List<Found> {
 
 // The groups are in the order of their first rows.
 pub fn Table.new(shape: Shape, take rows: List<Row>) -> Table {
+  claim if succeeds { identical(result.rows, old rows) }
+
   found = exact_groups.find(shape, rows) else close_groups(shape, rows)
-  Table {
-    rows,
-    groups: found.map(each => each.group),
-    sources: found.flat_map(each => copy each.sources),
-  }
+  groups = found.map(each => each.group)
+  sources = found.flat_map(each => copy each.sources)
+  is_one_to_one = shapes.points_of(groups).size == rows.size
+    and sources.size == rows.size
+    and sources.all(source => source < rows.size)
+    and Set.of(sources).size == sources.size
+  if not is_one_to_one { panic("each row is in exactly one group") }
+
+  proof pigeonhole_in_range(sources, source => source, 0, rows.size)
+  Table { rows, groups, sources }
 }

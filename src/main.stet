@@ -56,7 +56,7 @@ fn main() -> u8 {
   // rule that can't be used.
   claim cli.read<Options> called
   claim after cli.read<Options>(_, _, _, _, _) returned asked {
-    search.run called or asked.from is not none
+    if asked.from is none { search.run called } else { read_table called }
   }
 
   claim before search.run(request, table, _) {
@@ -69,6 +69,15 @@ fn main() -> u8 {
       } and (table is none) == (asked.from is none)
     }
   }
+
+  // The search starts from the table that was read, and one that's refused gets no report.
+  claim after read_table(_, _) returned _ { search.run called }
+  claim before search.run(_, table, _) {
+    table is none or any read_table(_, _) returned read { identical(table, some(read)) }
+  }
+
+  claim before io.write_stdout(_) { search.run returned some(_) }
+  claim if result == 0 { search.run returned some(_) }
 
   // It ends with 0 only if it found a rule, and printed the whole report of it and nothing else.
   claim every search.run(request, _, _) returned found {

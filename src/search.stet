@@ -60,6 +60,7 @@ fn is_better(rule: Rule, other: Rule) -> Bool {
 fn Outcome.add(edit self, take done: Elimination) {
   claim @sizes == old @sizes + [(old done).rule.points.size]
   claim identical(@best, old @best) or identical(@best, old done)
+  claim identical(@given, old @given)
 
   @sizes.push(done.rule.points.size)
   if is_better(done.rule, @best.rule) { @best = done }
@@ -81,6 +82,17 @@ pub fn run(
   claim if succeeds and result is some(outcome) {
     outcome.best.rule.shape == request.shape and outcome.best.rule.degree == request.degree
   }
+
+  // A given rule is never passed over, and the rule that's kept has no more points than it has
+  // rows.
+  claim if fails { table is not none }
+  claim if succeeds and table is some(typed) {
+    result is some(outcome)
+      and outcome.best.rule.points.size <= typed.rows.size
+      and outcome.given?.points == typed.rows.size
+  }
+
+  claim if succeeds and table is none and result is some(outcome) { outcome.given is none }
 
   // No attempt is overlooked, even after one that found nothing.
   claim if succeeds {
