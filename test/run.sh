@@ -45,3 +45,4 @@ expect_text err 'triangle, tetrahedron'
 
 expect_exit 0 "$PROGRAM" --help
 expect_text out usage
+expect_text out '--from FILE'

@@ -1,0 +1,59 @@
+#!/usr/bin/env python3
+"""Gives large rules back to the built program, and checks what it makes of them in exact arithmetic."""
+import itertools
+import os
+import pathlib
+import random
+import subprocess
+
+import exact
+
+
+def run(*arguments, rows=None):
+    command = [os.environ["PROGRAM"], *map(str, arguments)]
+    return subprocess.run(command, input=rows, check=True, capture_output=True, text=True).stdout
+
+
+def typed(rows, places):
+    lines = [" ".join(f"{float(cell):.{places}f}" for cell in row) for row in rows]
+    random.Random(1).shuffle(lines)
+    return "\n".join(lines)
+
+
+def check_reads_back(shape, degree, seed):
+    first = run(shape, degree, "--attempts", 1, "--seed", seed)
+    pathlib.Path("earlier.txt").write_text(first)
+    again = run(shape, degree, "--from", "earlier.txt")
+    assert "passed unchanged" in again.splitlines()[1], again
+    assert again.split("\n\n")[1:4] == first.split("\n\n")[1:4], again
+
+
+def check_rounded(shape, degree):
+    """Nine places are brought to full precision, at the rule's own degree and at a lower one."""
+    rows = exact.rows_under("Points", run(shape, degree))
+    for wanted, most_points in [(degree, len(rows)), (degree - 2, len(rows) - 1)]:
+        report = run(shape, wanted, "--from", "-", rows=typed(rows, 9))
+        assert f"Given rule: {len(rows)} points, adjusted by " in report, report
+        assert f"Removals (starting from {len(rows)} points" in report, report
+        exact.check_report(report, wanted, most_points)
+
+
+def check_large_table():
+    rng, rows = random.Random(1), []
+    for _ in range(500):
+        values = [rng.expovariate(1) for _ in range(4)]
+        rows += [[value / sum(values) for value in order] + [1 / 12000] for order in itertools.permutations(values, 3)]
+
+    report = run("tetrahedron", 8, "--from", "-", rows=typed(rows, 12))
+    assert "Removals (starting from 12000 points in 500 groups)" in report, report
+    exact.check_report(report, 8, most_points=120)
+
+
+# Each of these has points that are far closer than 1e-7.
+check_reads_back("tetrahedron", 14, seed=78)
+check_reads_back("tetrahedron", 20, seed=30)
+check_reads_back("triangle", 25, seed=2)
+
+check_rounded("triangle", 20)
+check_rounded("tetrahedron", 10)
+check_large_table()
