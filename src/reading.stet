@@ -12,9 +12,12 @@ const sum_tolerance = 1e-3
 
 const separators = ascii_set(" \t,")
 
-// How the titles of a report's tables begin.
-const points_title = "Points (the weights"
-const titles: List<Text> = ["Groups (each", points_title, "Errors (each", "Removals (starting"]
+// These have to be a whole line, so that a row that's been run into one isn't skipped with it.
+const points_title = "Points (the weights add up to 1)"
+const headings: List<Text> = ["x y weight", "x y z weight"]
+
+// How the titles of a report's other tables begin.
+const other_titles: List<Text> = ["Groups (each", "Errors (each", "Removals (starting"]
 
 // The point's first coordinate isn't given, so it's worked out from the others.
 pub data Row { line: Size, point: Point }
@@ -37,22 +40,21 @@ fn lines_of(contents: [u8]) -> List<Line> {
 // Returns none unless it's a finite number. Fortran writes an exponent with a D.
 fn number_in(cell: [u8]) -> F64? { cell.lower_ascii().replace("d", "e").to_float() }
 
-fn Line.begins_with(self, words: Str) -> Bool { @cells.join(" ").starts_with(words) }
+fn Line.reads(self, words: Str) -> Bool { @cells.join(" ") == words.bytes }
 
 // Returns the rows of a report's Points table, or all of the lines if they aren't a report.
 fn table_in(lines: [Line]) -> List<Line> {
   begins_with_number = lines.first()?.cells.first() is some(cell) and number_in(cell) is not none
-  if begins_with_number or not lines.any(line => line.begins_with(points_title)) {
-    return copy lines
-  }
+  if begins_with_number or not lines.any(line => line.reads(points_title)) { return copy lines }
 
   var rows = List<Line>(), is_in_points = false
-  for at, line in lines {
-    if titles.any(title => line.begins_with(title)) {
-      is_in_points = line.begins_with(points_title)
-    } else if is_in_points {
-      is_headings = lines[at - 1].begins_with(points_title) and line.begins_with("x y")
-      if not is_headings { rows.push(line) }
+  for line in lines {
+    if line.reads(points_title) {
+      is_in_points = true
+    } else if other_titles.any(title => line.cells.join(" ").starts_with(title)) {
+      is_in_points = false
+    } else if is_in_points and not headings.any(words => line.reads(words)) {
+      rows.push(line)
     }
   }
 

@@ -149,3 +149,13 @@ test "a row or a second report beside a report isn't passed over" {
 test "a heading of one's own doesn't make a report" {
   expect rows_in(:triangle, "Points 1\n0.2 0.2 1") fails :bad_row(1, _)
 }
+
+test "a row that's been run into the title or the headings isn't skipped with them" {
+  rows = "0.2 0.2 0.5\n0.3 0.3 0.5"
+  expect rows_in(:triangle, "Points (the weights" + rows) fails :bad_row(1, _)
+  expect rows_in(:triangle, "Points (the weights add up to 1) " + rows) fails :bad_row(1, _)
+  expect rows_in(:triangle, "Points (the weights add up to 1)\nx y weight " + rows) fails :bad_row(
+    2,
+    _,
+  )
+}
