@@ -101,12 +101,14 @@ test "weights with another sum are refused" {
 test "a damaged table is refused in one line, or has its rows" (at: u8, damage: List<u8>) {
   whole = "0.2 0.2 0.5 # the first\n0.3 0.3 0.5 # the second".bytes
   cut = Int(at) % whole.size
-  rows = rows_in(:triangle, concat([whole[..cut], damage, whole[cut..]])) catch refusal {
+  damaged = concat([whole[..cut], damage, whole[cut..]])
+  rows = rows_in(:triangle, damaged) catch refusal {
     expect refusal.message().lines().size == 1
     return
   }
 
-  expect rows.size == 2
+  // The damage may turn a row into a comment.
+  expect rows.size == damaged.lines().count(line => line.cut('#').0.has('.'))
 }
 
 // Returns a report, and the points of its rule.
