@@ -40,20 +40,21 @@ fn lines_of(contents: [u8]) -> List<Line> {
 // Returns none unless it's a finite number. Fortran writes an exponent with a D.
 fn number_in(cell: [u8]) -> F64? { cell.lower_ascii().replace("d", "e").to_float() }
 
-fn Line.reads(self, words: Str) -> Bool { @cells.join(" ") == words.bytes }
+fn Line.text(self) -> Text { @cells.join(" ").utf8_lossy() }
 
 // Returns the rows of a report's Points table, or all of the lines if they aren't a report.
 fn table_in(lines: [Line]) -> List<Line> {
   begins_with_number = lines.first()?.cells.first() is some(cell) and number_in(cell) is not none
-  if begins_with_number or not lines.any(line => line.reads(points_title)) { return copy lines }
+  if begins_with_number or not lines.any(line => line.text() == points_title) { return copy lines }
 
   var rows = List<Line>(), is_in_points = false
   for line in lines {
-    if line.reads(points_title) {
+    text = line.text()
+    if text == points_title {
       is_in_points = true
-    } else if other_titles.any(title => line.cells.join(" ").starts_with(title)) {
+    } else if other_titles.any(title => text.starts_with(title)) {
       is_in_points = false
-    } else if is_in_points and not headings.any(words => line.reads(words)) {
+    } else if is_in_points and not headings.has(text) {
       rows.push(line)
     }
   }
