@@ -1,7 +1,7 @@
 # Notes
 
 ## Open questions about the spec
-- **Does "within 1e-7" chain?** The ticket for `--from` doesn't say whether three numbers that are 8e-8 apart in turn are all equal. We take it that they aren't: a group's weights, and all the copies of each of its coordinates, have to be within 1e-7 of each other. Comparing with the first row alone would accept a little more, but only for some orders of the rows.
+- **May a point lie on a face with `--margin 0`?** The ticket says that a coordinate equal to M passes, and SPEC.md that every point is strictly inside. We keep to SPEC.md. Whatever the margin, a coordinate of 0 is refused, and so is a point whose x, y and z add up to 1 in double precision.
 
 ## Rules that must always hold
 1. Every weight of an accepted rule is positive.
@@ -14,16 +14,19 @@
 8. The printed rule never has more points than the given one.
 9. Each given row becomes exactly one point of the starting rule. None is dropped, and none made up.
 10. A given rule is held to every rule that a found one is.
+11. No barycentric coordinate of an accepted rule is under the margin, so none in a printed Groups table is.
+12. A report that's read back with `--from`, at its own degree and margin, passes unchanged.
 
 ## Other rules
-- The owner has settled these: the tolerance is 1e-12, the margin is 1e-9, the symmetry is the full one, and degrees go up to 500.
+- The owner has settled these: the tolerance is 1e-12, the symmetry is the full one, degrees go up to 500, and "within 1e-7" doesn't chain.
 - A group never shrinks to a smaller kind, so one whose points have all but met still counts in full.
-- The solver keeps each coordinate at least 1e-9, so a group near a face doesn't keep another from being removed.
+- The margin is the double nearest to M, and a message gives it in the fewest digits that read back the same. Its exponent is written with e or E.
+- The solver keeps each coordinate within the margin and off the faces, so a group near a face doesn't keep another from being removed.
 - No two points of a rule have the same x, y and z, whatever their first barycentric coordinates.
 - A removal that would leave fewer unknowns than equations is refused without being solved, and counts as refused in the history.
 - Of two rules with the same point count, the one whose smallest barycentric coordinate is larger wins. If that ties too, the earlier attempt does, and a given rule counts as the earliest.
 - The history is that of the winner alone, whether it's an attempt or the given rule.
-- An attempt that can't solve any of six starting rules, each larger than the last, is left out. The command fails only if every attempt is, and no rule was given.
+- An attempt that can't solve any of six starting rules, each larger than the last, is left out. The command fails only if every attempt is, and no rule was given. Its message then gives the margin only if `--margin` was given.
 - A reader that closes the pipe before the report is written gets exit code 3.
 
 With `--from`:
@@ -31,7 +34,8 @@ With `--from`:
 - A file is a report if it has the Points table's title, and doesn't begin with a number. That table ends at the next one's title. Two reports in one file are read as one table, and so are refused.
 - Of several faults, the one that's named is the first of: a row that can't be read, a weight or a coordinate, the sum, the symmetry and the degree. On one line, the weight comes first.
 - The sum in a refusal is that of the weights as they were written. "Adjusted by" compares with the weights after they're multiplied by 2 or 6.
-- A number that's just at a limit passes, though rounding may put it 1e-15 over. That goes for 0.1%, for 1e-7, and for 1e-9 in the coordinate that's worked out as 1 - x - y - z. The starting rule still has to meet the margin exactly.
+- A number that's just at a limit passes, though rounding may put it 1e-15 over. That goes for 0.1%, for 1e-7, and for the margin in the coordinate that's worked out as 1 - x - y - z. The starting rule still has to meet the margin exactly.
 - A table is exactly symmetric if all of its rows, to the last bit, are the points of groups whose coordinates add up to 1 within 2e-15. If even one row isn't, the whole table is grouped within 1e-7, and points that are closer than that count as repeated.
+- Numbers count as equal only if all of them are within 1e-7 of each other, whatever the margin. That goes for a group's weights, and for the copies of each of its coordinates.
 - Only an exactly symmetric table can pass unchanged.
 - A group's coordinates are listed with the most repeated first, and otherwise as in its first row.
