@@ -6,14 +6,17 @@ import ./shapes { Coordinates, Degree, Group, Point, Shape }
 
 pub const tolerance = 1e-12
 
-// The least that a barycentric coordinate may be. It's large enough that a point stays inside when
-// it's mapped to a real element and rounded.
-pub const margin = 1e-9
+// The least that a barycentric coordinate may be.
+pub type Margin = F64 where 0.0 <= it <= 0.2
 
-// The polynomials that must integrate correctly.
+// This is large enough that a point stays inside when it's mapped to a real element and rounded.
+pub const default_margin = 1e-9
+
+// The polynomials that must integrate correctly, and how far the points must keep from the faces.
 pub type Standard {
   pub readonly shape: Shape,
   pub readonly degree: Degree,
+  pub readonly margin: Margin,
   monomials: Monomials,
   orthonormal: Orthonormal,
 }
@@ -21,10 +24,11 @@ pub type Standard {
   claim identical(@monomials, Monomials(@shape, @degree))
   claim identical(@orthonormal, Orthonormal(@shape, @degree))
 
-pub fn Standard.new(shape: Shape, degree: Degree) -> Standard {
+pub fn Standard.new(shape: Shape, degree: Degree, margin: Margin = default_margin) -> Standard {
   Standard {
     shape,
     degree,
+    margin,
     monomials: Monomials(shape, degree),
     orthonormal: Orthonormal(shape, degree),
   }
@@ -34,6 +38,7 @@ pub fn Standard.new(shape: Shape, degree: Degree) -> Standard {
 pub type Rule {
   pub readonly shape: Shape,
   pub readonly degree: Degree,
+  pub readonly margin: Margin,
   pub readonly groups: List<Group>,
   pub readonly points: List<Point>,
   pub readonly monomial_errors: List<F64>,
@@ -48,7 +53,7 @@ pub type Rule {
   // Weights are positive, and points are strictly inside.
   claim every point in @points { point.weight > 0.0 }
   claim every point in @points { is_strictly_inside(@shape, point.coordinates) }
-  claim every point in @points { keeps_its_distance(@shape, point.coordinates) }
+  claim every point in @points { keeps_its_distance(@shape, @margin, point.coordinates) }
 
   // No two points have the same x, y and z.
   claim have_different_places(@points)
@@ -102,12 +107,11 @@ spec fn is_strictly_inside(shape: Shape, at: Coordinates) -> Bool {
   }
 }
 
-// The numbers are written out, so that a slip in `margin` can't change the claim too.
-spec fn keeps_its_distance(shape: Shape, at: Coordinates) -> Bool {
-  at[0] >= 1e-9
-    and at[1] >= 1e-9
-    and at[2] >= 1e-9
-    and (if shape is :triangle { at[3] == 0.0 } else { at[3] >= 1e-9 })
+spec fn keeps_its_distance(shape: Shape, margin: F64, at: Coordinates) -> Bool {
+  at[0] >= margin
+    and at[1] >= margin
+    and at[2] >= margin
+    and (if shape is :triangle { at[3] == 0.0 } else { at[3] >= margin })
     and (at[0] + at[1] + at[2] + at[3] - 1.0).abs() <= 1e-15
 }
 
@@ -115,9 +119,17 @@ spec fn have_different_places(points: [Point]) -> Bool {
   points.all_distinct(point => (point.coordinates[1], point.coordinates[2], point.coordinates[3]))
 }
 
-fn is_well_inside(shape: Shape, at: Coordinates) -> Bool {
+// A margin of 0 doesn't see to this, and nor does one so small that x + y + z can round to 1.
+pub fn is_off_the_faces(shape: Shape, at: Coordinates) -> Bool {
+  at[1] > 0.0
+    and at[2] > 0.0
+    and (shape is :triangle or at[3] > 0.0)
+    and at[1] + at[2] + at[3] < 1.0
+}
+
+fn is_well_inside(shape: Shape, margin: Margin, at: Coordinates) -> Bool {
   claim if result {
-    is_strictly_inside(shape, at) and keeps_its_distance(shape, at)
+    is_strictly_inside(shape, at) and keeps_its_distance(shape, margin, at)
   }
 
   is_fourth_valid = match shape {
@@ -129,6 +141,7 @@ fn is_well_inside(shape: Shape, at: Coordinates) -> Bool {
     and margin <= at[1] <= 1.0
     and margin <= at[2] <= 1.0
     and is_fourth_valid
+    and is_off_the_faces(shape, at)
     and (at[0] + at[1] + at[2] + at[3] - 1.0).abs() <= 1e-15
 }
 
@@ -152,13 +165,17 @@ pub type Flaw = wrong_shape | weight_not_positive | not_inside | repeated_point 
 
 pub fn Standard.accept(self, take groups: List<Group>) -> Rule {
   claim if succeeds { result.shape == @shape and result.degree == @degree }
+  claim if succeeds { result.margin == @margin }
   claim if succeeds { identical(result.groups, old groups) }
 
   // Each test asks for what's good, so that a NaN fails it.
   if not groups.all(group => group.kind.shape == @shape) { fail Flaw.wrong_shape }
   points = shapes.points_of(groups)
   if not points.all(point => point.weight > 0.0) { fail Flaw.weight_not_positive }
-  if not points.all(point => is_well_inside(@shape, point.coordinates)) { fail Flaw.not_inside }
+  if not points.all(point => is_well_inside(@shape, @margin, point.coordinates)) {
+    fail Flaw.not_inside
+  }
+
   if not are_distinct(points) { fail Flaw.repeated_point }
 
   monomial_errors = @monomials.errors(points)
@@ -166,5 +183,13 @@ pub fn Standard.accept(self, take groups: List<Group>) -> Rule {
   if not monomial_errors.all(error => error <= tolerance) { fail Flaw.inexact }
   if not orthonormal_errors.all(error => error <= tolerance) { fail Flaw.inexact }
 
-  Rule { shape: @shape, degree: @degree, groups, points, monomial_errors, orthonormal_errors }
+  Rule {
+    shape: @shape,
+    degree: @degree,
+    margin: @margin,
+    groups,
+    points,
+    monomial_errors,
+    orthonormal_errors,
+  }
 }

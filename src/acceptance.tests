@@ -49,6 +49,32 @@ test "a point may be as near a face as the margin, and no nearer" {
   }
 }
 
+test "a chosen margin takes the place of the default, and a coordinate may equal it" {
+  (kind, others) = each((shapes.Kind.s21, 2.0), (shapes.Kind.s31, 3.0))
+  near = each(1e-15, 1e-12, 0.005, 0.125)
+  group = Group {
+    kind,
+    values: [(1.0 - near) / others, near, 0.0, 0.0],
+    weight: 1.0 / F64(kind.size),
+  }
+
+  expect Standard(kind.shape, 1, each(0.0, near)).accept([group]).clearance() == near
+  expect Standard(kind.shape, 1, F64.from_bits(near.bits() + 1)).accept([group]) fails :not_inside
+}
+
+test "no margin lets a point lie on a face, or round onto one" {
+  (kind, values) = each(
+    (shapes.Kind.s21, [0.5, 0.0, 0.0, 0.0]),
+    (shapes.Kind.s21, [0.4999999999999999, 0.0, 0.0, 0.0]),
+    (shapes.Kind.s21, [0.5, 1e-20, 0.0, 0.0]),
+    (shapes.Kind.s21, [1e-20, 1.0, 0.0, 0.0]),
+    (shapes.Kind.s211, [0.375, 0.25, 0.0, 0.0]),
+    (shapes.Kind.s211, [0.375, 0.25, 1e-20, 0.0]),
+  )
+  group = Group { kind, values, weight: 1.0 / F64(kind.size) }
+  expect Standard(kind.shape, 1, each(0.0, 1e-20)).accept([group]) fails :not_inside
+}
+
 test "coordinates have to add up to 1" {
   group = Group { kind: :s3, values: [0.3, 0.0, 0.0, 0.0], weight: 1.0 }
   expect Standard(:triangle, 0).accept([group]) fails :not_inside

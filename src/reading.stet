@@ -76,8 +76,8 @@ fn Line.row(self, shape: Shape) -> Row? {
 }
 
 fn is_inside(shape: Shape, point: Point) -> Bool {
-  point.position(shape).all(value => value >= acceptance.margin)
-    and point.coordinates[0] >= acceptance.margin - rounding
+  point.position(shape).all(value => value >= acceptance.default_margin)
+    and point.coordinates[0] >= acceptance.default_margin - rounding
 }
 
 // Returns what the weights have to be multiplied by, to add up to about 1.

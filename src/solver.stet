@@ -27,7 +27,7 @@ const ranking_shift = 4e-6
 const rounding_level = 1e-13
 
 // A little over the margin, so that normalizing a group can't take a value below that.
-const least_value = 1.001 * acceptance.margin
+const least_value = 1.001 * acceptance.default_margin
 
 // Groups, with the polynomials' values at each, and the error that they make on each polynomial.
 type Fit { groups: List<Group>, jets: List<List<Jet>>, misses: List<F64>, error: F64 }
