@@ -1,6 +1,6 @@
 // Reads the rows of a given rule, and refuses any that no rule could have.
 import math
-import ./acceptance
+import ./acceptance { Margin, default_margin }
 import ./refusal { Refusal }
 import ./shapes { Point, Shape }
 
@@ -75,9 +75,8 @@ fn Line.row(self, shape: Shape) -> Row? {
   Row { line: @number, point: Point { coordinates, weight } }
 }
 
-fn is_inside(shape: Shape, point: Point) -> Bool {
-  point.position(shape).all(value => value >= acceptance.default_margin)
-    and point.coordinates[0] >= acceptance.default_margin - rounding
+fn is_inside(shape: Shape, margin: Margin, point: Point) -> Bool {
+  point.position(shape).all(value => value >= margin) and point.coordinates[0] >= margin - rounding
 }
 
 // Returns what the weights have to be multiplied by, to add up to about 1.
@@ -91,7 +90,7 @@ fn weight_scale(shape: Shape, rows: [Row]) -> F64 {
 }
 
 // Returns the rows in their order, with weights that add up to about 1.
-pub fn rows_in(shape: Shape, contents: [u8]) -> List<Row> {
+pub fn rows_in(shape: Shape, contents: [u8], margin: Margin = default_margin) -> List<Row> {
   var rows = List<Row>()
   for line in table_in(lines_of(contents)) {
     rows.push(line.row(shape) else fail Refusal.bad_row(line.number, shape))
@@ -100,7 +99,10 @@ pub fn rows_in(shape: Shape, contents: [u8]) -> List<Row> {
   if rows.is_empty() { fail Refusal.no_rows }
   for row in rows {
     if row.point.weight <= 0.0 { fail Refusal.weight_not_positive(row.line) }
-    if not is_inside(shape, row.point) { fail Refusal.not_inside(row.line) }
+    if not is_inside(shape, margin, row.point) { fail Refusal.not_inside(row.line, margin) }
+    if not acceptance.is_off_the_faces(shape, row.point.coordinates) {
+      fail Refusal.on_a_face(row.line, margin)
+    }
   }
 
   scale = weight_scale(shape, rows)

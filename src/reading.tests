@@ -69,12 +69,39 @@ test "the first point that's under the margin is named, whichever coordinate it 
     "0.5 0.5 0.5",
     "1e308 1e308 1e308",
   )
-  expect rows_in(:tetrahedron, "0.2 0.2 0.2 1\n{place} 1\n0.1 0.1 0.1 -1") fails :not_inside(2)
+  expect refusal_of(:tetrahedron, "0.2 0.2 0.2 1\n{place} 1\n0.1 0.1 0.1 -1")
+    == :not_inside(2, 1e-9)
 }
 
 test "a point that's just at the margin is read" {
   expect rows_in(:triangle, each("1e-9 1e-9 1", "1e-9 0.999999998 1", "0.999999998 1e-9 1")).size
     == 1
+}
+
+test "a row may be at a chosen margin, and not under it, whichever coordinate it is" {
+  (margin, at_it, under_it) = each(
+    (0.1, "0.1 0.2 0.3", "0.09999999999999999 0.2 0.3"),
+    (0.1, "0.2 0.1 0.3", "0.2 0.09999999999999999 0.3"),
+    (0.1, "0.2 0.3 0.1", "0.2 0.3 0.09999999999999999"),
+    (0.1, "0.3 0.3 0.3", "0.3 0.3 0.30000000000001"),
+    (1e-12, "1e-12 0.2 0.3", "0.99e-12 0.2 0.3"),
+    (1e-12, "0.2 0.3 0.499999999999", "0.2 0.3 0.49999999999901"),
+    (0.0, "1e-300 0.2 0.3", "-1e-300 0.2 0.3"),
+  )
+  expect rows_in(:tetrahedron, "{at_it} 1", margin).size == 1
+  expect refusal_of(:tetrahedron, "\n{under_it} 1", margin) == :not_inside(2, margin)
+}
+
+test "a row on a face is refused, however small the margin" {
+  (margin, place) = each(
+    (0.0, "0 0.2 0.3"),
+    (0.0, "0.2 -0 0.3"),
+    (0.0, "0.2 0.3 0"),
+    (0.0, "0.25 0.25 0.5"),
+    (1e-15, "0.25 0.25 0.5"),
+    (1e-20, "1e-20 1e-20 1"),
+  )
+  expect refusal_of(:tetrahedron, "\n{place} 1", margin) == :on_a_face(2, margin)
 }
 
 test "weights that add up to the area or the volume are scaled, and others are kept" {
@@ -85,8 +112,8 @@ test "weights that add up to the area or the volume are scaled, and others are k
   expect weights_in(:triangle, "0.2 0.2 0.4995") == [0.999]
 }
 
-fn refusal_of(shape: Shape, contents: Str) -> Refusal? {
-  _ = rows_in(shape, contents) catch refusal { return refusal }
+fn refusal_of(shape: Shape, contents: Str, margin: Margin = 1e-9) -> Refusal? {
+  _ = rows_in(shape, contents, margin) catch refusal { return refusal }
   none
 }
 

@@ -1,5 +1,6 @@
 // Why a given rule can't be used. Lines are counted from 1.
 import printf
+import ./acceptance { Margin }
 import ./shapes { Degree, Shape }
 
 pub table Asymmetry | wording: Str {
@@ -12,7 +13,8 @@ pub type Refusal =
   | no_rows
   | bad_row(line: Size, Shape)
   | weight_not_positive(line: Size)
-  | not_inside(line: Size)
+  | not_inside(line: Size, Margin)
+  | on_a_face(line: Size, Margin)
   | wrong_sum(F64, Shape)
   | not_symmetric(line: Size, Asymmetry)
   | unsolved(Degree)
@@ -29,7 +31,9 @@ pub fn Refusal.message(self) -> Text {
     :no_rows => "the given rule has no rows"
     :bad_row(line, shape) => "line {line}: expected a row of {shape.corners} finite numbers"
     :weight_not_positive(line) => "line {line}: the weight isn't positive"
-    :not_inside(line) => "line {line}: a barycentric coordinate is under 1e-9"
+    :not_inside(line, margin) => "line {line}: a barycentric coordinate is under {margin}"
+    :on_a_face(line, margin) =>
+      "line {line}: the point has to be strictly inside, even with a margin of {margin}"
     :wrong_sum(sum, shape) => {
       digits = printf.format_double(sum, 'g', 10)
       "the weights add up to {digits}, but their sum has to be 1 or 1/{shape.per_cube}, within 0.1%"
