@@ -1,5 +1,5 @@
 // Removes groups from a rule one at a time, and keeps the history.
-import ./acceptance { Rule, Standard }
+import ./acceptance { Margin, Rule, Standard }
 import ./shapes { Group, Kind }
 import ./solver
 import ./symmetric { Symmetric }
@@ -39,8 +39,8 @@ pub type Elimination {
 spec fn points_in(removals: [Removal]) -> Int { removals.sum(removal => removal.group.kind.size) }
 
 // Returns the rule's groups, the least useful first.
-fn ranked(basis: Symmetric, groups: [Group]) -> List<Candidate> {
-  leverages = solver.leverages(basis, groups)
+fn ranked(basis: Symmetric, groups: [Group], margin: Margin) -> List<Candidate> {
+  leverages = solver.leverages(basis, groups, margin)
   var candidates = List.filled_by(groups.size, index => Candidate {
     index,
     usefulness: leverages[index] / F64(groups[index].kind.size),
@@ -74,7 +74,7 @@ fn without(standard: Standard, basis: Symmetric, rule: Rule, index: Size) -> Rul
   // A group has one unknown for each value: its weight, and all of the values but one. With fewer
   // unknowns than equations, only a coincidence would give a solution.
   if rest.sum(group => group.kind.value_count) < basis.size() { return none }
-  standard.accept(solver.solve(basis, rest)) catch _ { none }
+  standard.accept(solver.solve(basis, rest, standard.margin)) catch _ { none }
 }
 
 // Removes the least useful group that the rule can do without. Returns false if there's none.
@@ -95,7 +95,7 @@ fn Elimination.remove_one(edit self, standard: Standard, basis: Symmetric) -> Bo
       and any group in (old @rule).groups { identical(group, row.group) }
   }
 
-  for refused, candidate in ranked(basis, @rule.groups) {
+  for refused, candidate in ranked(basis, @rule.groups, standard.margin) {
     smaller = without(standard, basis, @rule, candidate.index) else continue
     @removals.push(Removal {
       group: @rule.groups[candidate.index],

@@ -37,7 +37,8 @@ test "each step removes the least useful group that can go" (
   degree: SmallDegree,
   seed: u8,
 ) {
-  (standard, basis) = (Standard(shape, degree), Symmetric(shape, degree))
+  margin = each(1e-9, 0.04)
+  (standard, basis) = (Standard(shape, degree, margin), Symmetric(shape, degree))
   var rng = random.new(seed)
   start = starting.generous_rule(standard, basis, edit rng) else panic("no starting rule")
   done = eliminate(standard, basis, start)
@@ -45,7 +46,7 @@ test "each step removes the least useful group that can go" (
 
   var rule = start
   for removal in done.removals {
-    leverages = solver.leverages(basis, rule.groups)
+    leverages = solver.leverages(basis, rule.groups, margin)
     less_useful = List.filled_by(rule.groups.size, index => index).filter(index => {
       leverages[index] / F64(rule.groups[index].kind.size) < removal.usefulness
     })
@@ -65,13 +66,18 @@ test "each step removes the least useful group that can go" (
 // This asks the polynomials, and not `without` or the standard, whether a group was needed. The
 // degrees are the lowest at which the solver often pushes a group to the boundary.
 test "the removals end only when no smaller rule solves" (seed: u8) {
-  (shape, degree) = each((Shape.triangle, 15), (Shape.tetrahedron, 6))
-  (standard, basis) = (Standard(shape, degree), Symmetric(shape, degree))
+  (shape, degree, margin) = each(
+    (Shape.triangle, 15, 1e-9),
+    (Shape.tetrahedron, 6, 1e-9),
+    (Shape.tetrahedron, 6, 0.0),
+    (Shape.tetrahedron, 6, 0.04),
+  )
+  (standard, basis) = (Standard(shape, degree, margin), Symmetric(shape, degree))
   var rng = random.new(seed)
   start = starting.generous_rule(standard, basis, edit rng) else panic("no starting rule")
   groups = eliminate(standard, basis, start).rule.groups
   for index in 0..groups.size {
-    solved = solver.solve(basis, groups[..index] + groups[index + 1..])
+    solved = solver.solve(basis, groups[..index] + groups[index + 1..], margin)
     expect Orthonormal(shape, degree).errors(shapes.points_of(solved))[degree] > 1e-12
   }
 }

@@ -63,7 +63,7 @@ pub fn start(standard: Standard, basis: Symmetric, table: Table) -> Start {
 
   if unchanged(standard, table) is some(rule) { return Start { rule, adjustment: none } }
 
-  rule = standard.accept(solver.polish(basis, table.groups)) catch _ {
+  rule = standard.accept(solver.polish(basis, table.groups, standard.margin)) catch _ {
     fail Refusal.unsolved(standard.degree)
   }
 

@@ -3,9 +3,14 @@ import ./published
 import ./reading
 import ./shapes { Degree, Shape }
 
-fn start_from(shape: Shape, degree: Degree, contents: Str) -> Start {
-  table = Table(shape, reading.rows_in(shape, contents))
-  start(Standard(shape, degree), Symmetric(shape, degree), table)
+fn start_from(
+  shape: Shape,
+  degree: Degree,
+  contents: Str,
+  margin: acceptance.Margin = 1e-9,
+) -> Start {
+  table = Table(shape, reading.rows_in(shape, contents, margin))
+  start(Standard(shape, degree, margin), Symmetric(shape, degree), table)
 }
 
 fn numbers_of(shape: Shape, point: Point) -> List<F64> { point.position(shape) + [point.weight] }
@@ -55,6 +60,27 @@ test "a group that's just at the margin passes, or is solved inside it" {
   // The first coordinates round to less than the margin, and the rule is exact with no step.
   last_row = "0.999999998 1e-9 0.33333333333333337"
   expect start_from(:triangle, 1, rest + last_row).adjustment is some(moved) and moved < 1e-11
+}
+
+test "a rounded rule is solved again, though its only solution is all but at the margin" {
+  // The smallest coordinate is 0.05971587178976982.
+  (places, margin) = each((10, 0.0597158717), (13, 0.0597158717897), (14, 0.05971587178976))
+  contents = published.typed(:triangle, shapes.points_of(published.radon()), places)
+  begun = start_from(:triangle, 5, contents, margin)
+  expect begun.adjustment is some(moved) and moved < 1e-10 and begun.rule.clearance() >= margin
+}
+
+test "a rule whose rows meet the margin is refused if its solution doesn't" {
+  rows = "0.17 0.17 0.3333\n0.17 0.66 0.3333\n0.66 0.17 0.3333"
+  expect start_from(:triangle, 2, rows, 0.166).rule.clearance().is_near(1.0 / 6.0, 1e-15)
+  expect start_from(:triangle, 2, rows, 0.167) fails Refusal.unsolved(2)
+}
+
+test "a graded rule that's solved again isn't pushed out to the default margin" {
+  rows = "1e-11 1e-11 0.3333\n1e-11 0.99999999998 0.3333\n0.99999999998 1e-11 0.3333"
+  expect start_from(:triangle, 1, rows, each(0.0, 1e-12, 1e-11)).rule
+    .clearance()
+    .is_near(1e-11, 1e-13)
 }
 
 test "groups that can't reach the degree are refused" {

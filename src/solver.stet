@@ -1,14 +1,15 @@
 // Moves groups and changes their weights until the symmetric polynomials integrate correctly, by
 // the Levenberg-Marquardt method.
 //
-// The unknowns are the square roots of each group's weight and values. So no step can make one
-// negative, and a point slows down as it nears the boundary. One that would pass the standard's
-// margin bounces off it. There are usually more unknowns than equations, and each step is the
-// shortest that would do.
+// The unknowns are the square roots of each group's weight and inner values. So no step can make
+// one negative, and a point slows down as it nears the region's boundary. One that would pass the
+// standard's margin bounces off it. There are usually more unknowns than equations, and each step
+// is the shortest that would do.
 import math
-import ./acceptance
+import ./acceptance { Margin, default_margin }
 import ./matrix { Cholesky, Matrix }
 import ./orthonormal { Jet }
+import ./region { Region }
 import ./shapes { Group }
 import ./symmetric { Symmetric }
 
@@ -25,9 +26,6 @@ const ranking_shift = 4e-6
 
 // Below this error, a step that doesn't help is put down to rounding.
 const rounding_level = 1e-13
-
-// A little over the margin, so that normalizing a group can't take a value below that.
-const least_value = 1.001 * acceptance.default_margin
 
 // Groups, with the polynomials' values at each, and the error that they make on each polynomial.
 type Fit { groups: List<Group>, jets: List<List<Jet>>, misses: List<F64>, error: F64 }
@@ -60,7 +58,7 @@ fn strides(group: Group, degree: Int) -> [F64; 4] {
 
 // Returns the slope of each miss along each unknown. A group has a column for its weight, and then
 // one for each value.
-fn Fit.jacobian(self, degree: Int) -> Matrix {
+fn Fit.jacobian(self, degree: Int, region: Region) -> Matrix {
   columns = @groups.sum(group => 1 + group.kind.value_count)
   var jacobian = Matrix.zeros(@misses.size, columns), column = 0
   for index, group in @groups {
@@ -69,9 +67,10 @@ fn Fit.jacobian(self, degree: Int) -> Matrix {
     for number, jet in @jets[index] { jacobian.row(number)[column] = 2.0 * root * jet[0] }
     column += 1
 
+    inner = region.inner(group)
     for value, stride in strides(group, degree)[..group.kind.value_count] {
-      direction = group.direction(value)
-      scale = 2.0 * weight * stride * group.values[value].sqrt()
+      direction = inner.direction(value)
+      scale = 2.0 * weight * stride * inner.values[value].sqrt() * region.scale(group.kind.shape)
       for number, jet in @jets[index] {
         jacobian.row(number)[column] = scale * orthonormal.slope(jet, direction)
       }
@@ -83,17 +82,8 @@ fn Fit.jacobian(self, degree: Int) -> Matrix {
   jacobian
 }
 
-// Reflects any value that's too small for the standard, which would refuse the whole rule for it.
-// Clamping could make two of a group's values equal, and so repeat its points.
-fn bounce_off_margin(edit group: Group) {
-  least = least_value * group.coordinates().sum()
-  for edit value in group.values[..group.kind.value_count] {
-    if value < least { value = 2.0 * least - value }
-  }
-}
-
 // Returns the groups after the step, which has an item for each column, is taken from the unknowns.
-fn Fit.moved_back(self, step: [F64], degree: Int) -> List<Group> {
+fn Fit.moved_back(self, step: [F64], degree: Int, region: Region) -> List<Group> {
   claim shapes.kinds_of(result) == shapes.kinds_of(@groups)
 
   var groups = @groups, column = 0
@@ -102,29 +92,29 @@ fn Fit.moved_back(self, step: [F64], degree: Int) -> List<Group> {
     group.weight = (group.total_weight().sqrt() - step[column]).powi(2) / F64(group.kind.size)
     column += 1
 
+    var inner = region.inner(group)
     for value in 0..group.kind.value_count {
-      group.values[value] =
-        (group.values[value].sqrt() - group_strides[value] * step[column]).powi(2)
+      inner.values[value] =
+        (inner.values[value].sqrt() - group_strides[value] * step[column]).powi(2)
       column += 1
     }
 
-    bounce_off_margin(edit group)
-    group.normalize()
+    group = region.settled(inner)
   }
 
   groups
 }
 
 // Returns a better fit, damping the step further until it helps, or none if it never does.
-fn Fit.improved(self, basis: Symmetric, edit damping: F64) -> Fit? {
+fn Fit.improved(self, basis: Symmetric, region: Region, edit damping: F64) -> Fit? {
   claim if result is some(better) { shapes.kinds_of(better.groups) == shapes.kinds_of(@groups) }
 
-  jacobian = @jacobian(basis.degree())
+  jacobian = @jacobian(basis.degree(), region)
   gram = jacobian.gram()
   for _ in 0..tries_per_step {
     if Cholesky.of(gram, damping * @error) is some(factors) {
       step = jacobian.combine_rows(factors.solve(@misses))
-      trial = Fit(basis, @moved_back(step, basis.degree()))
+      trial = Fit(basis, @moved_back(step, basis.degree(), region))
       if trial.error < @error {
         damping /= 3.0
         return trial
@@ -139,14 +129,20 @@ fn Fit.improved(self, basis: Symmetric, edit damping: F64) -> Fit? {
 }
 
 // Returns the same groups, as near to exact as it could bring them. That may not be near at all.
-pub fn solve(basis: Symmetric, take groups: List<Group>) -> List<Group> {
+// They have to start within the margin.
+pub fn solve(
+  basis: Symmetric,
+  take groups: List<Group>,
+  margin: Margin = default_margin,
+) -> List<Group> {
   claim shapes.kinds_of(result) == shapes.kinds_of(old groups)
 
+  region = Region(margin)
   var fit = Fit(basis, groups), damping = first_damping
   loop {
     error_before = fit.error
     for _ in 0..steps_per_round {
-      fit = fit.improved(basis, edit damping) else return fit.groups
+      fit = fit.improved(basis, region, edit damping) else return fit.groups
     }
 
     if fit.error > progress_per_round * error_before { return fit.groups }
@@ -155,25 +151,21 @@ pub fn solve(basis: Symmetric, take groups: List<Group>) -> List<Group> {
 
 // Solves groups that came from outside. Their coordinates may not quite add up to 1, or may be just
 // at the margin, and `solve` mends that only in a step that it takes.
-pub fn polish(basis: Symmetric, take groups: List<Group>) -> List<Group> {
-  claim shapes.kinds_of(result) == shapes.kinds_of(old groups)
+pub fn polish(basis: Symmetric, groups: [Group], margin: Margin) -> List<Group> {
+  claim shapes.kinds_of(result) == shapes.kinds_of(groups)
 
-  for edit group in groups {
-    bounce_off_margin(edit group)
-    group.normalize()
-  }
-
-  solve(basis, groups)
+  region = Region(margin)
+  solve(basis, groups.map(group => region.settled(region.inner(group))), margin)
 }
 
 // Returns each group's leverage: the share of a small loss in its weight that the shortest step
 // would put straight back. It's near 0 if other changes can make up for the loss, and 1 if none
 // can.
-pub fn leverages(basis: Symmetric, groups: [Group]) -> List<F64> {
+pub fn leverages(basis: Symmetric, groups: [Group], margin: Margin = default_margin) -> List<F64> {
   claim result.size == groups.size
 
   fit = Fit(basis, copy groups)
-  factors = Cholesky.of(fit.jacobian(basis.degree()).gram(), ranking_shift)
+  factors = Cholesky.of(fit.jacobian(basis.degree(), Region(margin)).gram(), ranking_shift)
     else panic("a shifted Gram matrix is positive definite")
   List.filled_by(groups.size, index => {
     values = fit.jets[index].map(jet => jet[0])

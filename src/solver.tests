@@ -7,12 +7,13 @@ test "the Jacobian matches finite differences, for every kind of group" {
   shape = each(Shape.all)
   basis = Symmetric(shape, 6)
   var rng = random.new(1)
-  fit = Fit(basis, shape.kinds().map(kind => symmetric.random_group(kind, edit rng)))
-  jacobian = fit.jacobian(6)
+  region = Region(each(1e-9, 0.1))
+  fit = Fit(basis, shape.kinds().map(kind => region.outer(symmetric.random_group(kind, edit rng))))
+  jacobian = fit.jacobian(6, region)
   for column in 0..jacobian.columns {
     step = List.filled_by(jacobian.columns, at => if at == column { 1e-5 } else { 0.0 })
-    behind = Fit(basis, fit.moved_back(step, 6))
-    ahead = Fit(basis, fit.moved_back(step.map(item => -item), 6))
+    behind = Fit(basis, fit.moved_back(step, 6, region))
+    ahead = Fit(basis, fit.moved_back(step.map(item => -item), 6, region))
     for row in 0..jacobian.rows {
       difference = (ahead.misses[row] - behind.misses[row]) / 2e-5
       expect difference.is_near(jacobian.row(row)[column], 1e-6)
@@ -72,5 +73,27 @@ test "the solver keeps every group inside the margin, even if it finds no soluti
   for group in solve(Symmetric(shape, degree), groups) {
     coordinates = group.coordinates()[..shape.corners]
     expect coordinates.all(value => value >= 1e-9) and coordinates.sum().is_near(1.0, 1e-15)
+  }
+}
+
+test "the solver keeps every group inside a chosen margin, and off the faces" (
+  shape: Shape,
+  degree: SmallDegree,
+  seed: u8,
+) {
+  margin = each(0.0, 1e-20, 1e-12, 2e-9, 0.005, 0.2)
+  var rng = random.new(seed)
+  var groups = published.inexact(shape, edit rng) + published.inexact(shape, edit rng)
+  for edit group in groups { group = Region(margin).outer(group) }
+
+  // One group starts just at the margin.
+  edit near = groups[1 + rng.below(2)]
+  near.values[1] = margin
+  near.values[0] += (1.0 - near.coordinates().sum()) / F64(near.kind.repeats(0))
+
+  for point in shapes.points_of(polish(Symmetric(shape, degree), groups, margin)) {
+    expect point.coordinates[..shape.corners].all(value => value >= margin and value > 0.0)
+    expect point.coordinates.sum().is_near(1.0, 1e-15)
+    expect 1.0 - point.position(shape).sum() > margin - 1e-15 and point.position(shape).sum() < 1.0
   }
 }

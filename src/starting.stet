@@ -3,6 +3,7 @@
 import math
 import random
 import ./acceptance { Rule, Standard }
+import ./region { Region }
 import ./shapes { Group, Kind, Shape }
 import ./solver
 import ./symmetric { Symmetric }
@@ -94,10 +95,12 @@ pub fn generous_rule(standard: Standard, basis: Symmetric, edit rng: random.Rng)
   claim if result is none { solver.solve.calls.size == 6 }
   claim if result is none { Standard.accept never returned _ }
 
+  region = Region(standard.margin)
   for failures in 0..tries {
     var groups = scattered(kinds_to_try(standard.shape, basis, failures), edit rng)
+      .map(group => region.outer(group))
     guess_weights(edit groups, basis)
-    return standard.accept(solver.solve(basis, groups)) catch _ { continue }
+    return standard.accept(solver.solve(basis, groups, standard.margin)) catch _ { continue }
   }
 
   none

@@ -17,6 +17,17 @@ test "there's no starting rule if the solver can't meet the standard" {
   expect generous_rule(Standard(:triangle, 9), Symmetric(:triangle, 2), edit rng) is none
 }
 
+// At degree 2, no rule keeps further than 1/6 from a triangle's sides, or 0.1382 from a
+// tetrahedron's faces.
+test "there's a starting rule for a margin that's nearly the widest possible, and none past it" {
+  (shape, nearly, past) = each((Shape.triangle, 0.1666, 0.1667), (Shape.tetrahedron, 0.138, 0.139))
+  basis = Symmetric(shape, 2)
+  var rng = random.new(each(0..4))
+  expect generous_rule(Standard(shape, 2, nearly), basis, edit rng) is some(rule)
+    and rule.clearance() >= nearly
+  expect generous_rule(Standard(shape, 2, past), basis, edit rng) is none
+}
+
 test "each try has more groups than the last" {
   shape = each(Shape.all)
   basis = Symmetric(shape, each(0..=10))

@@ -1,0 +1,49 @@
+// The part of the shape that the search works in, which is a smaller shape with the same center. A
+// group's inner values are its barycentric coordinates in that, so they're 0 at a wide margin, and
+// the solver approaches the margin just as it would a face.
+import ./acceptance { Margin, default_margin }
+import ./shapes { Group, Shape }
+
+// An inner value this far past the margin can't be rounded under it or onto a face, even when it's
+// worked out as 1 - x - y - z. More would shut out a rule that has a point just at the margin.
+const slack = 2e-15
+
+// `inset` is the barycentric coordinate of the region's faces, and `least` is the smallest inner
+// value that the solver may leave.
+pub type Region { inset: F64, least: F64 }
+
+// Points seldom reach a margin as narrow as the default. So the region is then the whole shape, and
+// they just bounce off the margin.
+pub fn Region.new(margin: Margin) -> Region {
+  if margin > default_margin { return Region { inset: margin, least: slack } }
+  Region { inset: 0.0, least: max(1.001 * margin, margin + slack) }
+}
+
+// Returns the length of the region's edges, as a share of the shape's.
+pub fn Region.scale(self, shape: Shape) -> F64 { 1.0 - F64(shape.corners) * @inset }
+
+pub fn Region.inner(self, take group: Group) -> Group {
+  scale = @scale(group.kind.shape)
+  for edit value in group.values[..group.kind.value_count] { value = (value - @inset) / scale }
+  group
+}
+
+// Undoes `inner`.
+pub fn Region.outer(self, take group: Group) -> Group {
+  scale = @scale(group.kind.shape)
+  for edit value in group.values[..group.kind.value_count] { value = @inset + scale * value }
+  group
+}
+
+// Returns the group for some inner values that needn't add up to 1. It reflects any that's too
+// small for the standard, which would refuse the whole rule for it. Clamping could make two of a
+// group's values equal, and so repeat its points.
+pub fn Region.settled(self, take group: Group) -> Group {
+  least = @least * group.coordinates().sum()
+  for edit value in group.values[..group.kind.value_count] {
+    if value < least { value = 2.0 * least - value }
+  }
+
+  group.normalize()
+  @outer(group)
+}
