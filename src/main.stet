@@ -4,6 +4,7 @@
 import cli
 import io
 import system
+import ./acceptance { Margin, default_margin }
 import ./grouping { Table }
 import ./reading
 import ./refusal { Refusal }
@@ -20,20 +21,26 @@ const default_attempts = 64
 // FILE is an earlier report, or has a row for each point: x, y, a tetrahedron's z, and a weight.
 // The weights add up to 1, or to the shape's area or volume. --attempts is then 0 by default, and
 // may be 0. Any attempts compete with the given rule.
+//
+// --margin keeps the points away from the faces: no barycentric coordinate is under M, in a rule
+// that's found or given. A wide margin costs points, or leaves no rule.
 data Options {
   shape: Shape,
   degree: Degree,
   attempts: Int?,         // how many starting rules to try (64 by default, and at least 1)
   seed: Int = 1,          // chooses the starting rules
   from: cli.FileOrDash?,  // start from this rule
+  margin: Margin?,        // the least barycentric coordinate, which is 1e-9 by default
 }
   where from is not none or (attempts else 1) >= 1, "--attempts must be at least 1",
     (attempts else 0) >= 0, "--attempts must be at least 0"
 
-Options is cli.Cli { shape as "SHAPE", degree as "DEGREE", from as "--from FILE" }
+Options is cli.Cli {
+  shape as "SHAPE", degree as "DEGREE", from as "--from FILE", margin as "--margin M"
+}
 
-fn read_table(shape: Shape, file: Path?) -> Table {
-  Table(shape, reading.rows_in(shape, io.reader_or_stdin(file).read_all()))
+fn read_table(shape: Shape, file: Path?, margin: Margin) -> Table {
+  Table(shape, reading.rows_in(shape, io.reader_or_stdin(file).read_all(), margin))
 }
 
 fn refuse(reason: Refusal) -> u8 {
@@ -41,9 +48,13 @@ fn refuse(reason: Refusal) -> u8 {
 }
 
 // Prints what the search found, and returns the exit code.
-fn finish(request: Request, found: Outcome?) -> u8 {
-  outcome =
-    found else return io.report(1, "cubature: no starting rule could be solved to the tolerance")
+fn finish(request: Request, found: Outcome?, is_margin_chosen: Bool) -> u8 {
+  outcome = found else {
+    limit = if is_margin_chosen { " within a margin of {request.margin}" } else { "" }
+    message = "no starting rule could be solved to the tolerance{limit}"
+    return io.report(1, "cubature: {system.unquoted_line(message)}")
+  }
+
   io.write_stdout(report.text(request, outcome)) catch e {
     return io.report(3, "cubature: the output is incomplete: {e}")
   }
@@ -66,14 +77,15 @@ fn main() -> u8 {
         degree: asked.degree,
         attempts: asked.attempts else (if asked.from is none { 64 } else { 0 }),
         seed: asked.seed,
+        margin: asked.margin else 1e-9,
       } and (table is none) == (asked.from is none)
     }
   }
 
   // The search starts from the table that was read, and one that's refused gets no report.
-  claim after read_table(_, _) returned _ { search.run called }
+  claim after read_table(_, _, _) returned _ { search.run called }
   claim before search.run(_, table, _) {
-    table is none or any read_table(_, _) returned read { identical(table, some(read)) }
+    table is none or any read_table(_, _, _) returned read { identical(table, some(read)) }
   }
 
   claim before io.write_stdout(_) { search.run returned some(_) }
@@ -88,13 +100,14 @@ fn main() -> u8 {
     }
   }
 
-  Options { shape, degree, attempts, seed, from } = cli.read<Options>("cubature") catch e {
+  Options { shape, degree, attempts, seed, from, margin } = cli.read<Options>("cubature") catch e {
     return cli.report(e)
   }
 
+  margin_in_force = margin else default_margin
   var table: Table? = none
   if from is some(file) {
-    table = read_table(shape, file.path()) catch e {
+    table = read_table(shape, file.path(), margin_in_force) catch e {
       return match e {
         io.Error(reason) => io.report(2, "cubature: {reason}")
         Refusal(reason) => refuse(reason)
@@ -103,7 +116,14 @@ fn main() -> u8 {
   }
 
   usual_attempts = if from is none { default_attempts } else { 0 }
-  request = Request { shape, degree, attempts: attempts else usual_attempts, seed }
+  request = Request {
+    shape,
+    degree,
+    attempts: attempts else usual_attempts,
+    seed,
+    margin: margin_in_force,
+  }
+
   found = search.run(request, table) catch reason { return refuse(reason) }
-  finish(request, found)
+  finish(request, found, is_margin_chosen: margin is not none)
 }

@@ -193,9 +193,13 @@ test "a bad command line is refused" with scenarios {
   })
 }
 
-// No command line is known to leave the search without a rule, so this stands in for main.
+// Only --margin is known to leave the search without a rule, so this stands in for main.
 fn main_without_a_rule() -> u8 {
-  finish(Request { shape: :triangle, degree: 5, attempts: 1, seed: 1 }, none)
+  finish(
+    Request { shape: :triangle, degree: 5, attempts: 1, seed: 1 },
+    none,
+    is_margin_chosen: false,
+  )
 }
 
 test "a search that finds no rule prints no report, and ends the tool with 1" with scenarios {
@@ -281,6 +285,77 @@ test "a file that can't be read ends the tool with 2" with scenarios {
       exit_code: 2,
       stderr: "cubature: \"absent.txt\": no such file or folder\n",
     }
+  })
+}
+
+test "a margin that isn't a decimal number from 0 to 0.2 is refused" with scenarios {
+  margin =
+    each("0.21", "0.20000000000000004", "-1e-9", "1e999", "nan", "inf", "1/8", "0x1p-3", "5%", "")
+  with_tool(() => {
+    ran = run_command("triangle 1 --margin{each("=", " ")}{margin}")
+    expect ran.exit_code == 2 and ran.stdout == "" and ran.stderr.contains("--margin")
+  })
+}
+
+test "a margin may be written with or without an exponent" with scenarios {
+  with_tool(() => {
+    plain = run_command("triangle 5 --attempts 1 --margin 0.07")
+    expect plain.stdout.starts_with("triangle, degree 5: 10 points")
+    expect run_command("triangle 5 --attempts 1 --margin {each("7e-2", "0.7E-01", ".070")}")
+      == plain
+  })
+}
+
+test "a search that finds no rule within a chosen margin says so" with scenarios {
+  with_tool(() => {
+    expect run_command("tetrahedron 2 --attempts 2 --margin 1.5e-1") == CommandResult {
+      exit_code: 1,
+      stderr: "cubature: no starting rule could be solved to the tolerance within a margin of 0.15\n",
+    }
+  })
+}
+
+test "a given row that's too near a face is refused with the margin in force" with scenarios {
+  (margin, row, message) = each(
+    ("0.07", "0.0625 0.5 1", "a barycentric coordinate is under 0.07"),
+    ("1e-12", "0.5 1e-13 1", "a barycentric coordinate is under 1e-12"),
+    ("0", "0.5 0.6 1", "a barycentric coordinate is under 0"),
+    ("0", "0.5 0.5 1", "the point has to be strictly inside, even with a margin of 0"),
+  )
+  with_tool(() => {
+    expect run_command("triangle 1 --from - --attempts 4 --margin {margin}", input: "\n{row}")
+      == CommandResult { exit_code: 1, stderr: "cubature: line 2: {message}\n" }
+  })
+}
+
+// At degree 5, the wider margins shut out the usual rules.
+test "no printed coordinate is under the margin, and the report reads back at it" (seed: Int)
+    with scenarios {
+  (problem, margin) = each(
+    ("triangle 1", 0.2),
+    ("triangle 5", 0.0),
+    ("triangle 5", 0.07),
+    ("tetrahedron 1", 0.2),
+    ("tetrahedron 5", 1e-12),
+    ("tetrahedron 5", 0.05),
+  )
+  with_tool(() => {
+    first = run_command("{problem} --margin {margin} --attempts 2 --seed={seed}").stdout
+    expect rows_under("Groups", first).all(row => row[4..].all(cell => number(cell) >= margin))
+    again = run_command("{problem} --margin {margin} --from -", input: first).stdout
+    size = rows_under("Points", first).size
+    expect again.lines()[1].ends_with(", passed unchanged, ended with {size}.")
+    expect again.split_text("\n\n").list()[1..4] == first.split_text("\n\n").list()[1..4]
+  })
+}
+
+test "a removal from a given rule doesn't stand if it would break the margin" with scenarios {
+  with_tool(() => {
+    wide = run_command("tetrahedron 5 --attempts 1 --margin 0.05").stdout
+    expect run_command("tetrahedron 5 --from - --margin 0.05", input: wide).stdout.lines()[1]
+      == "Given rule: 15 points, passed unchanged, ended with 15."
+    expect run_command("tetrahedron 5 --from - --margin 0.04", input: wide).stdout.lines()[1]
+      == "Given rule: 15 points, passed unchanged, ended with 14."
   })
 }
 

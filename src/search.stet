@@ -1,7 +1,7 @@
 // Where an elimination ends depends on where it starts, so this runs many and keeps the best.
 import parallel
 import random
-import ./acceptance { Rule, Standard }
+import ./acceptance { Margin, Rule, Standard }
 import ./elimination { Elimination }
 import ./given
 import ./grouping { Table }
@@ -15,7 +15,13 @@ const default_batch_size = 256
 pub type Attempts = Int where it >= 0
 type BatchSize = Int where it >= 1
 
-pub data Request { shape: Shape, degree: Degree, attempts: Attempts, seed: Int }
+pub data Request {
+  shape: Shape,
+  degree: Degree,
+  attempts: Attempts,
+  seed: Int,
+  margin: Margin = acceptance.default_margin,
+}
 
 // What became of the given rule, whether or not it won.
 pub data GivenResult { points: Size, adjustment: F64?, ended_with: Size }
@@ -100,7 +106,7 @@ pub fn run(
       accounts_for(
         result,
         attempt(
-          Standard(request.shape, request.degree),
+          Standard(request.shape, request.degree, request.margin),
           Symmetric(request.shape, request.degree),
           request.seed,
           number,
@@ -109,7 +115,7 @@ pub fn run(
     }
   }
 
-  standard = Standard(request.shape, request.degree)
+  standard = Standard(request.shape, request.degree, request.margin)
   basis = Symmetric(request.shape, request.degree)
   var outcome: Outcome? = none
   if table is some(typed) { outcome = from_table(standard, basis, typed) }

@@ -46,3 +46,5 @@ expect_text err 'triangle, tetrahedron'
 expect_exit 0 "$PROGRAM" --help
 expect_text out usage
 expect_text out '--from FILE'
+expect_text out '--margin M'
+expect_text out 'A wide margin costs points, or leaves no rule.'
