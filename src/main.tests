@@ -359,7 +359,7 @@ test "a removal from a given rule doesn't stand if it would break the margin" wi
   })
 }
 
-// The rest are the cases that came with the ticket for --from.
+// These are the cases that came with the ticket for --from.
 
 fn expect_report(arguments: Str, expected: Str, input: Str = "") {
   expect run_command(arguments, input: input) == CommandResult { exit_code: 0, stdout: expected }
@@ -616,4 +616,191 @@ test "a short row is refused" with scenarios {
 
     """
   expect_refusal("tetrahedron 1", rows, 2, "line 3")
+}
+
+// These are the cases that came with the ticket for --margin.
+
+test "the default margin, written out, gives the report that it always did" with scenarios {
+  expected = """
+    triangle, degree 5: 7 points in 3 groups
+    Reached by 64 of 64 attempts, with seed 1.
+    Largest error 6.0e-16. Smallest barycentric coordinate 6.0e-02.
+
+    Groups (each has every order of its barycentric coordinates)
+    group  kind  points                  weight                      b0                      b1                      b2
+        1    s3       1  2.2499999999999992e-01  3.3333333333333337e-01  3.3333333333333337e-01  3.3333333333333337e-01
+        2   s21       3  1.3239415278850611e-01  4.7014206410511511e-01  4.7014206410511511e-01  5.9715871789769844e-02
+        3   s21       3  1.2593918054482720e-01  1.0128650732345633e-01  1.0128650732345633e-01  7.9742698535308731e-01
+
+    Points (the weights add up to 1)
+                         x                       y                  weight
+    3.3333333333333337e-01  3.3333333333333337e-01  2.2499999999999992e-01
+    4.7014206410511511e-01  5.9715871789769844e-02  1.3239415278850611e-01
+    5.9715871789769844e-02  4.7014206410511511e-01  1.3239415278850611e-01
+    4.7014206410511511e-01  4.7014206410511511e-01  1.3239415278850611e-01
+    1.0128650732345633e-01  7.9742698535308731e-01  1.2593918054482720e-01
+    7.9742698535308731e-01  1.0128650732345633e-01  1.2593918054482720e-01
+    1.0128650732345633e-01  1.0128650732345633e-01  1.2593918054482720e-01
+
+    Errors (each has to be at most 1.0e-12)
+    degree  monomial  orthonormal
+         0   1.1e-16      1.1e-16
+         1   1.7e-16      1.4e-16
+         2   1.7e-16      3.1e-16
+         3   2.8e-16      4.4e-16
+         4   4.7e-16      5.8e-16
+         5   3.6e-16      6.0e-16
+
+    Removals (starting from 46 points in 13 groups)
+    step  kind  points   weight  usefulness  refused  left    error
+       1  s111       6  5.5e-03     2.7e-02        0    40  9.6e-16
+       2  s111       6  1.0e-02     3.7e-02        0    34  5.8e-16
+       3   s21       3  2.4e-03     3.0e-02        0    31  6.5e-16
+       4   s21       3  1.2e-03     4.3e-02        0    28  6.4e-16
+       5  s111       6  2.9e-02     5.3e-02        0    22  6.1e-16
+       6   s21       3  2.3e-02     7.7e-02        0    19  7.2e-16
+       7   s21       3  5.3e-02     9.6e-02        0    16  5.0e-16
+       8   s21       3  4.6e-02     1.3e-01        0    13  6.3e-16
+       9   s21       3  7.1e-02     1.5e-01        0    10  6.2e-16
+      10   s21       3  1.4e-01     3.0e-01        0     7  6.0e-16
+
+    """
+  with_tool(() => expect_report("triangle 5 --margin 1e-9", expected))
+}
+
+test "a given rule may be just at the margin" with scenarios {
+  rows = """
+    # x y z weight
+    0.125 0.125 0.625 0.25
+    0.125 0.625 0.125 0.25
+    0.625 0.125 0.125 0.25
+    0.125 0.125 0.125 0.25
+
+    """
+  expected = """
+    tetrahedron, degree 1: 4 points in 1 group
+    Given rule: 4 points, passed unchanged, ended with 4.
+    Largest error 2.2e-16. Smallest barycentric coordinate 1.2e-01.
+
+    Groups (each has every order of its barycentric coordinates)
+    group  kind  points                  weight                      b0                      b1                      b2                      b3
+        1   s31       4  2.5000000000000000e-01  1.2500000000000000e-01  1.2500000000000000e-01  1.2500000000000000e-01  6.2500000000000000e-01
+
+    Points (the weights add up to 1)
+                         x                       y                       z                  weight
+    1.2500000000000000e-01  1.2500000000000000e-01  6.2500000000000000e-01  2.5000000000000000e-01
+    1.2500000000000000e-01  6.2500000000000000e-01  1.2500000000000000e-01  2.5000000000000000e-01
+    6.2500000000000000e-01  1.2500000000000000e-01  1.2500000000000000e-01  2.5000000000000000e-01
+    1.2500000000000000e-01  1.2500000000000000e-01  1.2500000000000000e-01  2.5000000000000000e-01
+
+    Errors (each has to be at most 1.0e-12)
+    degree  monomial  orthonormal
+         0   0.0e+00      2.2e-16
+         1   0.0e+00      2.2e-16
+
+    Removals (starting from 4 points in 1 group)
+    step  kind  points  weight  usefulness  refused  left  error
+
+    """
+  with_tool(() => {
+    write_file("four.txt", rows)
+    expect_report("tetrahedron 1 --from four.txt --margin 0.125", expected)
+  })
+}
+
+test "a graded rule passes with a narrower margin" with scenarios {
+  rows = """
+    1.1641532182693481e-10 0.9999999997671694 0.3333333333333333
+    0.9999999997671694 1.1641532182693481e-10 0.3333333333333333
+    1.1641532182693481e-10 1.1641532182693481e-10 0.3333333333333333
+
+    """
+  expected = """
+    triangle, degree 1: 3 points in 1 group
+    Given rule: 3 points, passed unchanged, ended with 3.
+    Largest error 1.1e-16. Smallest barycentric coordinate 1.2e-10.
+
+    Groups (each has every order of its barycentric coordinates)
+    group  kind  points                  weight                      b0                      b1                      b2
+        1   s21       3  3.3333333333333331e-01  1.1641532182693481e-10  1.1641532182693481e-10  9.9999999976716936e-01
+
+    Points (the weights add up to 1)
+                         x                       y                  weight
+    1.1641532182693481e-10  9.9999999976716936e-01  3.3333333333333331e-01
+    9.9999999976716936e-01  1.1641532182693481e-10  3.3333333333333331e-01
+    1.1641532182693481e-10  1.1641532182693481e-10  3.3333333333333331e-01
+
+    Errors (each has to be at most 1.0e-12)
+    degree  monomial  orthonormal
+         0   0.0e+00      0.0e+00
+         1   0.0e+00      1.1e-16
+
+    Removals (starting from 3 points in 1 group)
+    step  kind  points  weight  usefulness  refused  left  error
+
+    """
+  with_tool(() => {
+    write_file("graded.txt", rows)
+    expect_report("triangle 1 --from graded.txt --margin 1e-12", expected)
+  })
+}
+
+test "a rule on standard input passes with a margin of 0" with scenarios {
+  rows = """
+    0.16666666666666666 0.6666666666666666 0.3333333333333333
+    0.6666666666666666 0.16666666666666666 0.3333333333333333
+    0.16666666666666666 0.16666666666666666 0.3333333333333333
+
+    """
+  expected = """
+    triangle, degree 2: 3 points in 1 group
+    Given rule: 3 points, passed unchanged, ended with 3.
+    Largest error 1.9e-16. Smallest barycentric coordinate 1.7e-01.
+
+    Groups (each has every order of its barycentric coordinates)
+    group  kind  points                  weight                      b0                      b1                      b2
+        1   s21       3  3.3333333333333331e-01  1.6666666666666666e-01  1.6666666666666666e-01  6.6666666666666663e-01
+
+    Points (the weights add up to 1)
+                         x                       y                  weight
+    1.6666666666666666e-01  6.6666666666666663e-01  3.3333333333333331e-01
+    6.6666666666666663e-01  1.6666666666666666e-01  3.3333333333333331e-01
+    1.6666666666666666e-01  1.6666666666666666e-01  3.3333333333333331e-01
+
+    Errors (each has to be at most 1.0e-12)
+    degree  monomial  orthonormal
+         0   0.0e+00      0.0e+00
+         1   0.0e+00      0.0e+00
+         2   0.0e+00      1.9e-16
+
+    Removals (starting from 3 points in 1 group)
+    step  kind  points  weight  usefulness  refused  left  error
+
+    """
+  with_tool(() => expect_report("triangle 2 --from - --margin 0", expected, rows))
+}
+
+test "a given row under the margin is refused, even with attempts" with scenarios {
+  rows = """
+    # the centroid, and then a group near the corners
+    0.3333333333333333 0.3333333333333333 0.75
+
+    0.0625 0.875 0.08333333333333333
+    0.875 0.0625 0.08333333333333333
+    0.0625 0.0625 0.08333333333333333
+
+    """
+  expect_refusal("triangle 1 --margin 0.07 --attempts 4", rows, 1, "line 4")
+}
+
+test "a margin that leaves no rule, or is out of range, gets no report" with scenarios {
+  (arguments, exit_code, words) = each(
+    ("triangle 2 --margin 0.2", 1, "margin"),
+    ("triangle 5 --margin 0.21", 2, "--margin"),
+    ("tetrahedron 3 --margin=-1e-9", 2, "--margin"),
+  )
+  with_tool(() => {
+    ran = run_command(arguments)
+    expect ran.exit_code == exit_code and ran.stdout == "" and ran.stderr.contains(words)
+  })
 }
