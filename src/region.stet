@@ -8,15 +8,19 @@ import ./shapes { Group, Shape }
 // worked out as 1 - x - y - z. More would shut out a rule that has a point just at the margin.
 const slack = 2e-15
 
-// `inset` is the barycentric coordinate of the region's faces, and `least` is the smallest inner
-// value that the solver may leave.
-pub type Region { inset: F64, least: F64 }
+// Next to a wide margin there are few doubles to choose from. So each of a group's values stops at
+// its own distance, or two that are pressed against it would round to one, and repeat points.
+const staggered_slack = [slack, 1.5 * slack, 2.0 * slack, 2.5 * slack]
+
+// `inset` is the barycentric coordinate of the region's faces, and `least` is the smallest that the
+// solver may leave each of a group's inner values.
+pub type Region { inset: F64, least: [F64; 4] }
 
 // Points seldom reach a margin as narrow as the default. So the region is then the whole shape, and
 // they just bounce off the margin.
 pub fn Region.new(margin: Margin) -> Region {
-  if margin > default_margin { return Region { inset: margin, least: slack } }
-  Region { inset: 0.0, least: max(1.001 * margin, margin + slack) }
+  if margin > default_margin { return Region { inset: margin, least: staggered_slack } }
+  Region { inset: 0.0, least: [max(1.001 * margin, margin + slack); 4] }
 }
 
 // Returns the length of the region's edges, as a share of the shape's.
@@ -39,8 +43,9 @@ pub fn Region.outer(self, take group: Group) -> Group {
 // small for the standard, which would refuse the whole rule for it. Clamping could make two of a
 // group's values equal, and so repeat its points.
 pub fn Region.settled(self, take group: Group) -> Group {
-  least = @least * group.coordinates().sum()
-  for edit value in group.values[..group.kind.value_count] {
+  total = group.coordinates().sum()
+  for at, edit value in group.values[..group.kind.value_count] {
+    least = @least[at] * total
     if value < least { value = 2.0 * least - value }
   }
 
