@@ -103,11 +103,11 @@ def check_the_polynomials(rule):
         assert abs(mean - (mean_square(first) if a == b else 0)) <= TOLERANCE, f"{first} times {second}"
 
 
-def check_the_groups(report, rule):
+def check_the_groups(report, rule, margin):
     """An analyst who copies the Groups table, and takes every order, gets the Points table."""
     expanded = []
     for _, _, size, weight, *coordinates in rows_under("Groups", report):
-        assert all(float(cell) >= 1e-9 for cell in coordinates), "a group is too near a face"
+        assert all(float(cell) >= margin for cell in coordinates), "a group is too near a face"
         orders = set(itertools.permutations(map(scaled, coordinates)))
         assert len(orders) == int(size), "a group isn't whole"
         expanded += [(scaled(weight), order[1:]) for order in orders]
@@ -115,12 +115,12 @@ def check_the_groups(report, rule):
     assert sorted(expanded) == sorted((weight, point[1:]) for weight, point in rule), "the tables differ"
 
 
-def check_report(report, degree, most_points):
+def check_report(report, degree, most_points, margin=1e-9):
     rule, title = rule_of(report), report.splitlines()[0]
     assert len(rule) <= most_points, title
     assert len({point for _, point in rule}) == len(rule), "a point is repeated"
     assert all(weight > 0 and min(point) > 0 for weight, point in rule), "not positive and inside"
-    check_the_groups(report, rule)
+    check_the_groups(report, rule, margin)
 
     monomial = monomial_error(rule, degree)
     assert monomial <= TOLERANCE, f"{title}: monomial error {float(monomial)}"
