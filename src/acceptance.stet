@@ -75,6 +75,16 @@ pub proof fn rule_is_symmetric(rule: Rule, point: Point, image: Point) {
   claim any listed in rule.points { identical(listed, image) }
 }
 
+// The coordinates that the Groups table shows keep the margin, as the points do.
+pub proof fn groups_keep_the_margin(rule: Rule, index: Size) {
+  require index < rule.groups.size
+
+  claim keeps_its_distance(rule.shape, rule.margin, rule.groups[index].coordinates())
+
+  group = rule.groups[index]
+  prove group.has(Point { coordinates: group.coordinates(), weight: group.weight })
+}
+
 // Returns the largest of the rule's errors, of either sort.
 pub fn Rule.error(self) -> F64 {
   claim every error in @monomial_errors { error <= result }

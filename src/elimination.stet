@@ -20,7 +20,9 @@ pub type Elimination {
   pub readonly removals: List<Removal> = [],
   pub readonly rule: Rule,
 }
-  claim @rule.shape == @start.shape and @rule.degree == @start.degree
+  claim @rule.shape == @start.shape
+    and @rule.degree == @start.degree
+    and @rule.margin == @start.margin
 
   // The history accounts for every group and every point.
   claim every kind: Kind {
@@ -57,6 +59,7 @@ fn without(standard: Standard, basis: Symmetric, rule: Rule, index: Size) -> Rul
   claim if result is some(smaller) {
     smaller.shape == standard.shape
       and smaller.degree == standard.degree
+      and smaller.margin == standard.margin
       and shapes.kinds_of(smaller.groups)
         == shapes.kinds_of(rule.groups[..index] + rule.groups[index + 1..])
       and smaller.points.size == rule.points.size - rule.groups[index].kind.size
@@ -80,6 +83,7 @@ fn without(standard: Standard, basis: Symmetric, rule: Rule, index: Size) -> Rul
 // Removes the least useful group that the rule can do without. Returns false if there's none.
 fn Elimination.remove_one(edit self, standard: Standard, basis: Symmetric) -> Bool {
   proved require standard.shape == @start.shape and standard.degree == @start.degree
+  proved require standard.margin == @start.margin
 
   claim identical(@start, old @start)
   claim if result {
@@ -115,6 +119,7 @@ fn Elimination.remove_one(edit self, standard: Standard, basis: Symmetric) -> Bo
 // Removes groups until every removal is refused.
 pub fn eliminate(standard: Standard, basis: Symmetric, start: Rule) -> Elimination {
   proved require standard.shape == start.shape and standard.degree == start.degree
+  proved require standard.margin == start.margin
 
   claim identical(result.start, start)
 

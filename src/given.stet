@@ -45,7 +45,9 @@ fn unchanged(standard: Standard, table: Table) -> Rule? {
 
 pub fn start(standard: Standard, basis: Symmetric, table: Table) -> Start {
   claim if succeeds {
-    result.rule.shape == standard.shape and result.rule.degree == standard.degree
+    result.rule.shape == standard.shape
+      and result.rule.degree == standard.degree
+      and result.rule.margin == standard.margin
   }
 
   // The rule has the table's groups, and a point for each row.

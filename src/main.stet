@@ -82,6 +82,11 @@ fn main() -> u8 {
     }
   }
 
+  // A given rule is read with the margin that was asked for.
+  claim before read_table(_, _, least) {
+    any cli.read<Options>(_, _, _, _, _) returned asked { least == (asked.margin else 1e-9) }
+  }
+
   // The search starts from the table that was read, and one that's refused gets no report.
   claim after read_table(_, _, _) returned _ { search.run called }
   claim before search.run(_, table, _) {

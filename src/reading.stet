@@ -91,6 +91,14 @@ fn weight_scale(shape: Shape, rows: [Row]) -> F64 {
 
 // Returns the rows in their order, with weights that add up to about 1.
 pub fn rows_in(shape: Shape, contents: [u8], margin: Margin = default_margin) -> List<Row> {
+  // A row that's under the margin never gets as far as the solver, which would repair it.
+  claim if succeeds {
+    every row in result {
+      (every corner in 1..shape.corners { row.point.coordinates[corner] >= margin })
+        and row.point.coordinates[0] >= margin - 1e-15
+    }
+  }
+
   var rows = List<Row>()
   for line in table_in(lines_of(contents)) {
     rows.push(line.row(shape) else fail Refusal.bad_row(line.number, shape))

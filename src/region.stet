@@ -27,6 +27,8 @@ pub fn Region.new(margin: Margin) -> Region {
 pub fn Region.scale(self, shape: Shape) -> F64 { 1.0 - F64(shape.corners) * @inset }
 
 pub fn Region.inner(self, take group: Group) -> Group {
+  claim result.kind == (old group).kind
+
   scale = @scale(group.kind.shape)
   for edit value in group.values[..group.kind.value_count] { value = (value - @inset) / scale }
   group
@@ -34,6 +36,8 @@ pub fn Region.inner(self, take group: Group) -> Group {
 
 // Undoes `inner`.
 pub fn Region.outer(self, take group: Group) -> Group {
+  claim result.kind == (old group).kind
+
   scale = @scale(group.kind.shape)
   for edit value in group.values[..group.kind.value_count] { value = @inset + scale * value }
   group
@@ -43,6 +47,8 @@ pub fn Region.outer(self, take group: Group) -> Group {
 // small for the standard, which would refuse the whole rule for it. Clamping could make two of a
 // group's values equal, and so repeat its points.
 pub fn Region.settled(self, take group: Group) -> Group {
+  claim result.kind == (old group).kind
+
   total = group.coordinates().sum()
   for at, edit value in group.values[..group.kind.value_count] {
     least = @least[at] * total

@@ -39,7 +39,9 @@ pub type Outcome {
 // Each attempt has its own random numbers, so the number of cores changes nothing.
 fn attempt(standard: Standard, basis: Symmetric, seed: Int, number: Int) -> Elimination? {
   claim if result is some(done) {
-    done.rule.shape == standard.shape and done.rule.degree == standard.degree
+    done.rule.shape == standard.shape
+      and done.rule.degree == standard.degree
+      and done.rule.margin == standard.margin
   }
 
   // It's left out only for want of a starting rule.
@@ -87,6 +89,11 @@ pub fn run(
 ) -> Outcome? {
   claim if succeeds and result is some(outcome) {
     outcome.best.rule.shape == request.shape and outcome.best.rule.degree == request.degree
+  }
+
+  // The margin that was asked for holds from the starting rule on, whether that's found or given.
+  claim if succeeds and result is some(outcome) {
+    outcome.best.start.margin == request.margin and outcome.best.rule.margin == request.margin
   }
 
   // A given rule is never passed over, and the rule that's kept has no more points than it has

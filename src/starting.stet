@@ -87,7 +87,9 @@ fn guess_weights(edit groups: [Group], basis: Symmetric) {
 // Returns none if no try could be solved to the standard.
 pub fn generous_rule(standard: Standard, basis: Symmetric, edit rng: random.Rng) -> Rule? {
   claim if result is some(rule) {
-    rule.shape == standard.shape and rule.degree == standard.degree
+    rule.shape == standard.shape
+      and rule.degree == standard.degree
+      and rule.margin == standard.margin
   }
 
   // Each try is sized for the failures so far, and it gives up only after six were refused.
