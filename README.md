@@ -25,7 +25,22 @@ With the defaults, on four cores:
 
 The time climbs steeply from there, and nothing is printed until the end, so use fewer attempts. Four take a minute for a triangle of degree 60, and two minutes for a tetrahedron of degree 28. One takes about seven minutes for a triangle of degree 80, and 13 for a tetrahedron of degree 34. Higher degrees are accepted, but none has been run to its end, and the highest can use up the machine's memory.
 
-Fewer attempts give a poorer rule. It's still exact, but it's likelier to have a group only 1e-9 from a face, or points that all but coincide.
+Fewer attempts give a poorer rule. It's still exact, but it's likelier to have a group right at the margin, or points that all but coincide.
+
+## Choosing the margin
+`--margin M` is the least that a barycentric coordinate may be. M is a decimal number from 0 to 0.2, with or without an exponent, and is 1e-9 by default. It holds for the starting rule, after each removal and for a given rule, and a coordinate equal to M passes.
+
+    tmp/cubature tetrahedron 11 --margin 0.005
+    tmp/cubature triangle 10 --from graded.txt --margin 1e-12
+
+The search works within the margin, but **a wide margin costs points, or leaves no rule.** The higher the degree, the sooner that happens. If no attempt finds a rule and none was given, the exit code is 1 and there's no report. With the other defaults:
+
+| Margin | 1e-9 | 0.005 | 0.01 | 0.02 | 0.025 |
+|-|-|-|-|-|-|
+| Points for `triangle 20` | 79 | 81 | 85 | none found | none found |
+| Points for `tetrahedron 11` | 96 | 104 | 104 | 106 | none found |
+
+Even with a margin of 0, every point has to be strictly inside. A coordinate of 0 is refused, and so is a point whose x, y and z add up to 1 in double precision. A report doesn't record its margin, so give `--margin` again when you read one back.
 
 ## Starting from a rule that you have
 `--from FILE` checks a rule, brings it to full precision if it needs that, and removes what groups it can. `-` is standard input.
@@ -36,7 +51,7 @@ Fewer attempts give a poorer rule. It's still exact, but it's likelier to have a
 
 **The file** has a row for each point, in any order: x, y, a tetrahedron's z, and a weight. Spaces, tabs or commas part the numbers, and an exponent may use e, E, d or D. Blank lines, carriage returns and anything after `#` are skipped. The weights add up to 1, or to the shape's area or volume, within 0.1%. In the second case, they're multiplied by 2 or 6. You can also give a whole earlier report, of which only the Points table is read.
 
-**Groups** are listed in the order of their first rows. Barycentric coordinates or weights within 1e-7 count as equal, so nine places are enough, unless two points are that close or rounding takes one under 1e-9. A table that's exactly symmetric keeps its groups however close its points, so every report reads back.
+**Groups** are listed in the order of their first rows. Barycentric coordinates or weights within 1e-7 count as equal, so nine places are enough, unless two points are that close or rounding takes one under the margin. A table that's exactly symmetric keeps its groups however close its points, so every report reads back at its own degree and margin.
 
 **The search** leaves the numbers as they are if they meet every rule at DEGREE, and otherwise solves the same groups again. That's the history's starting rule, so one of a higher degree is a fair start. `--attempts` is 0 by default. Any attempts are the ones that the seed gives without `--from`, and the given rule competes with them, as the earliest.
 
@@ -52,10 +67,10 @@ Fewer attempts give a poorer rule. It's still exact, but it's likelier to have a
 | Exit code | For |
 |-|-|
 | 2 | a file that can't be read, no rows, or a row that isn't the right count of finite numbers |
-| 1 | a weight that isn't positive, or a barycentric coordinate under 1e-9 |
+| 1 | a weight that isn't positive, a barycentric coordinate under the margin, or a point on a face |
 | 1 | weights with another sum |
 | 1 | a group with a point missing, repeated or of another weight |
-| 1 | groups that can't be solved at DEGREE |
+| 1 | groups that can't be solved at DEGREE within the margin |
 
 ## Reading the report
 The shape's corners are the origin and the unit vectors. The weights add up to 1, so multiply the sum by the element's area or volume.
@@ -69,7 +84,7 @@ The shape's corners are the origin and the unit vectors. The weights add up to 1
 **Checked on every run,** for the starting rule, whether found or given, and after each removal. It's proved that no rule can be kept without passing these checks:
 - Every weight is positive.
 - Every point is strictly inside: x, y and a tetrahedron's z are above 0, and their sum is below 1.
-- Each barycentric coordinate is at least 1e-9, and a point's add up to 1 within 1e-15. That's of the coordinates in the Groups table. If you work one out as 1 - x - y - z, it can differ by about 1e-15.
+- Each barycentric coordinate is at least the margin that was asked for, and a point's add up to 1 within 1e-15. That's of the coordinates in the Groups table. If you work one out as 1 - x - y - z, it can differ by about 1e-15.
 - No two points have exactly the same x, y and z. They may differ in just their last digits.
 - Both errors, as measured on the rule's own points, are at most 1e-12 at every degree up to the one asked for.
 - With `--from`, the rows that were read and the starting rule's points are paired one to one.
@@ -80,21 +95,22 @@ The shape's corners are the origin and the unit vectors. The weights add up to 1
 - A removal takes away one whole group, and the others keep their kinds. If every removal is refused, the rule stays as it was. One that would leave fewer unknowns than equations is refused without being solved.
 - The history adds up: the starting rule, less the groups removed, has the final rule's groups of each kind and its point count. Each removal records a group that the rule had, and the point count and largest error of the rule that was left.
 - A rule's largest error is the largest of both measures at every degree, and its smallest coordinate is the smallest of any point's.
-- An attempt gives up only after six starting rules were refused. Unless a given rule is refused, the search has a rule if any attempt found one, it has the shape and degree asked for, and no attempt ended with fewer points.
+- An attempt gives up only after six starting rules were refused. Unless a given rule is refused, the search has a rule if any attempt found one, it has the shape, degree and margin asked for, and no attempt ended with fewer points.
+- A row that was read is refused, and never repaired, if its x, y or z is under the margin, or its 1 - x - y - z is more than 1e-15 under.
 - A given rule is either refused, with no report and an exit code other than 0, or the rule that's kept has no more points than the rows that were read. If it passed unchanged, each point of its starting rule has the very numbers of its row, once the weights are scaled.
 - A search that finds no rule exits with 1. One that finds a rule exits with 0 only if the whole report, and nothing else, was written.
 
 The proofs stop at the two functions that measure errors and the one that lays out the report, whose answers they take as given. They don't show that the solver ever succeeds, that any given rule is accepted, or that any group is ever removed.
 
 **Only tested:**
-- That the errors are measured correctly. At low degrees, both measures are compared with plain versions that skip no polynomial. Four printed rules, of degrees 20 and 30 on the triangle and 10 and 20 on the tetrahedron, are checked again in exact arithmetic, on every monomial and on a full set of orthonormal polynomials. slow/high_degree.py does that for degrees 60 and 28. It takes five minutes, so the gate doesn't run it.
+- That the errors are measured correctly. At low degrees, both measures are compared with plain versions that skip no polynomial. Printed rules of degrees 20 and 30 on the triangle, and 10, 11 and 20 on the tetrahedron, are checked again in exact arithmetic, on every monomial and on a full set of orthonormal polynomials. slow/high_degree.py does that for degrees 60 and 28. It takes five minutes, so the gate doesn't run it.
 - That the report shows the rule that was kept. Every cell is compared with the search's outcome, for both shapes, and the exact check expands the printed groups to get the printed points.
 - That the least useful group is tried first, and that each row of the history has the very group that went, with the right usefulness and `refused`.
-- That the removals go on until the solver finds no smaller rule, and that the solver keeps each coordinate at least 1e-9.
+- That the removals go on until the solver finds no smaller rule, and that the solver keeps each coordinate within the margin.
 - That a given file's rows are all read, and read correctly, that they're put in the right groups, and that each refusal has the right line and exit code.
-- That given numbers that pass are left alone, that "adjusted by" is right, and that a report reads back the same. Rules that were rounded to nine places are solved again and checked in exact arithmetic.
+- That given numbers that pass are left alone, that "adjusted by" is right, and that a report reads back the same at its own margin. Rules that were rounded to nine places are solved again and checked in exact arithmetic.
 - That the rule kept is one attempt's own or the given rule's, that ties are settled as NOTES.md says, and that the count of attempts that reached its size is right.
 - That each of an attempt's starting rules is larger than the last.
-- That the search finds a rule, and a small one. With the default options, it reaches the sizes of Witherden and Vincent (2015) up to degree 20 on the triangle and 10 on the tetrahedron. Nothing shows that a smaller rule doesn't exist.
+- That the search finds a rule, and a small one. With the default options, it reaches the sizes of Witherden and Vincent (2015) up to degree 20 on the triangle and 10 on the tetrahedron. With a margin of 0.005, it needs at most 85 points for a triangle of degree 20, and 110 for a tetrahedron of degree 11. Nothing shows that a smaller rule doesn't exist, or that there's no rule within a margin where it finds none.
 
 NOTES.md has the decisions that the spec left open.
