@@ -40,6 +40,10 @@ Options is cli.Cli {
 }
 
 fn read_table(shape: Shape, file: Path?, margin: Margin) -> Table {
+  claim if succeeds {
+    every row in result.rows { row.keeps(shape, margin) }
+  }
+
   Table(shape, reading.rows_in(shape, io.reader_or_stdin(file).read_all(), margin))
 }
 

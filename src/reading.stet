@@ -22,6 +22,11 @@ const other_titles: List<Text> = ["Groups (each", "Errors (each", "Removals (sta
 // The point's first coordinate isn't given, so it's worked out from the others.
 pub data Row { line: Size, point: Point }
 
+pub spec fn Row.keeps(self, shape: Shape, margin: F64) -> Bool {
+  (every corner in 1..shape.corners { @point.coordinates[corner] >= margin })
+    and @point.coordinates[0] >= margin - 1e-15
+}
+
 data Line { number: Size, cells: List<List<u8>> }
 
 // Returns the lines that have more than blanks and a comment.
@@ -93,10 +98,7 @@ fn weight_scale(shape: Shape, rows: [Row]) -> F64 {
 pub fn rows_in(shape: Shape, contents: [u8], margin: Margin = default_margin) -> List<Row> {
   // A row that's under the margin never gets as far as the solver, which would repair it.
   claim if succeeds {
-    every row in result {
-      (every corner in 1..shape.corners { row.point.coordinates[corner] >= margin })
-        and row.point.coordinates[0] >= margin - 1e-15
-    }
+    every row in result { row.keeps(shape, margin) }
   }
 
   var rows = List<Row>()
