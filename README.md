@@ -84,10 +84,10 @@ The shape's corners are the origin and the unit vectors. The weights add up to 1
 **Checked on every run,** for the starting rule, whether found or given, and after each removal. It's proved that no rule can be kept without passing these checks:
 - Every weight is positive.
 - Every point is strictly inside: x, y and a tetrahedron's z are above 0, and their sum is below 1.
-- Each barycentric coordinate is at least the margin that was asked for, and a point's add up to 1 within 1e-15. That's of the coordinates in the Groups table. If you work one out as 1 - x - y - z, it can differ by about 1e-15.
+- Each barycentric coordinate in the Groups table is at least the margin that was asked for, and each group's coordinates add up to 1 within 1e-15. So if you work one out as 1 - x - y - z, it can be about 1e-15 under the margin.
 - No two points have exactly the same x, y and z. They may differ in just their last digits.
 - Both errors, as measured on the rule's own points, are at most 1e-12 at every degree up to the one asked for.
-- With `--from`, the rows that were read and the starting rule's points are paired one to one.
+- With `--from`, each row that was read is in exactly one group, and the groups have as many points as there are rows.
 
 **Proved,** for any run that ends without a panic:
 - A rule's points are exactly the orders of its groups' coordinates, each with its group's weight. So the rule is symmetric: any swap of corners carries each point to one of the same weight.
@@ -95,12 +95,14 @@ The shape's corners are the origin and the unit vectors. The weights add up to 1
 - A removal takes away one whole group, and the others keep their kinds. If every removal is refused, the rule stays as it was. One that would leave fewer unknowns than equations is refused without being solved.
 - The history adds up: the starting rule, less the groups removed, has the final rule's groups of each kind and its point count. Each removal records a group that the rule had, and the point count and largest error of the rule that was left.
 - A rule's largest error is the largest of both measures at every degree, and its smallest coordinate is the smallest of any point's.
-- An attempt gives up only after six starting rules were refused. Unless a given rule is refused, the search has a rule if any attempt found one, it has the shape, degree and margin asked for, and no attempt ended with fewer points.
-- A row that was read is refused, and never repaired, if its x, y or z is under the margin, or its 1 - x - y - z is more than 1e-15 under.
-- A given rule is either refused, with no report and an exit code other than 0, or the rule that's kept has no more points than the rows that were read. If it passed unchanged, each point of its starting rule has the very numbers of its row, once the weights are scaled.
+- An attempt gives up only after six starting rules were refused.
+- If any attempt finds a rule, the search keeps one, unless a given rule was refused. The rule that's kept has the shape, degree and margin asked for, and no attempt ended with fewer points.
+- A row that was read is refused, and never repaired, if its x, y or z is under the margin, or its 1 - x - y - z is more than 1e-15 under. Working out 1 - x - y - z is only tested.
+- A given rule is either refused, with no report and an exit code other than 0, or the rule that's kept has no more points than the rows that were read.
+- A given rule counts as unchanged only if each of its points has the very numbers of its row, once the weights are scaled. That the removals then start from that rule, and that the report says "passed unchanged" only for such a rule, is only tested.
 - A search that finds no rule exits with 1. One that finds a rule exits with 0 only if the whole report, and nothing else, was written.
 
-The proofs stop at the two functions that measure errors and the one that lays out the report, whose answers they take as given. They don't show that the solver ever succeeds, that any given rule is accepted, or that any group is ever removed.
+The proofs take on trust the numbers that are read from a file, the measured errors and the text of the report. They don't show that the solver ever succeeds, that any given rule is accepted, or that any group is ever removed.
 
 **Only tested:**
 - That the errors are measured correctly. At low degrees, both measures are compared with plain versions that skip no polynomial. Printed rules of degrees 20 and 30 on the triangle, and 10, 11 and 20 on the tetrahedron, are checked again in exact arithmetic, on every monomial and on a full set of orthonormal polynomials. slow/high_degree.py does that for degrees 60 and 28. It takes five minutes, so the gate doesn't run it.
