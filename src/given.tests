@@ -1,4 +1,5 @@
 import random
+import ./elimination
 import ./published
 import ./reading
 import ./shapes { Degree, Shape }
@@ -86,4 +87,49 @@ test "a graded rule that's solved again isn't pushed out to the default margin" 
 test "groups that can't reach the degree are refused" {
   contents = published.typed(:triangle, shapes.points_of(published.radon()), each(9, 30))
   expect start_from(:triangle, 6, contents) fails Refusal.unsolved(6)
+}
+
+// Returns a table whose rows are each within a few bits of one of the groups' points, as a script
+// would write it. A group may be split into a larger kind, and may get twins.
+fn blurred(shape: Shape, groups: [shapes.Group], weight_factor: F64, edit rng: random.Rng) -> Text {
+  var points = List<Point>()
+  for group in groups {
+    var added = List<Point>()
+    for _ in 0..=rng.below(3) {
+      var first = Point { coordinates: group.coordinates(), weight: group.weight }
+      for edit value in first.coordinates[..shape.corners] {
+        value = F64.from_bits(value.bits() + u64(rng.below(3)) - 1)
+      }
+
+      twin = shapes.Group.through(shape, first).points()
+      if twin.all(new => added.all(had => new.position(shape) != had.position(shape))) {
+        added.append(twin)
+      }
+    }
+
+    weight = weight_factor * group.total_weight() / F64(added.size)
+    points.append(added.map(point => Point { ..point, weight }))
+  }
+
+  published.typed(shape, points, 30)
+}
+
+test "a table that's right but for its last bits and its weights' sum is only adjusted by that" (
+  shape: Shape,
+  seed: u16,
+) {
+  var rng = random.new(seed)
+  contents = blurred(shape, published.of_degree_5(shape), 1.0 + 1e-9, edit rng)
+  margin = each(1e-9, 0.0, 0.04)
+  expect start_from(shape, 5, contents, margin).adjustment is some(moved) and moved < 1e-9
+}
+
+// Any one group is a rule of degree 1.
+test "no group is kept for the sake of another's last bits" (shape: Shape, seed: u16) {
+  var rng = random.new(seed)
+  var groups = published.inexact(shape, edit rng)
+  for edit group in groups { group.weight = 1.0 / F64(groups.size * group.kind.size) }
+  start = start_from(shape, 1, blurred(shape, groups, 1.0, edit rng)).rule
+  done = elimination.eliminate(Standard(shape, 1), Symmetric(shape, 1), start)
+  expect done.rule.groups.size == 1
 }
