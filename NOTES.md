@@ -16,13 +16,14 @@
 10. A given rule is held to every rule that a found one is.
 11. No barycentric coordinate of an accepted rule is under the margin, so none in a printed Groups table is.
 12. A report that's read back with `--from`, at its own degree and margin, passes unchanged.
+13. A given table isn't refused, and keeps no needless group, just because a group's coordinates differ in their last bits.
 
 ## Other rules
 - The owner has settled these: the tolerance is 1e-12, the symmetry is the full one, degrees go up to 500, and "within 1e-7" doesn't chain.
 - A group never shrinks to a smaller kind, so one whose points have all but met still counts in full.
 - The margin is the double nearest to M, and a message gives it in the fewest digits that read back the same. Its exponent is written with e or E.
 - The solver keeps each coordinate within the margin and off the faces, so a group near a face doesn't keep another from being removed.
-- No two points of a rule have the same x, y and z, whatever their first barycentric coordinates.
+- No two points of a rule have the same x, y and z, whatever their first barycentric coordinates. If solving rounds two to one place, their groups are moved by a few bits to part them.
 - A removal that would leave fewer unknowns than equations is refused without being solved, and counts as refused in the history.
 - Of two rules with the same point count, the one whose smallest barycentric coordinate is larger wins. If that ties too, the earlier attempt does, and a given rule counts as the earliest.
 - The history is that of the winner alone, whether it's an attempt or the given rule.
