@@ -863,3 +863,38 @@ test "groups whose coordinates differ in their last bits are solved, and removed
     """
   with_tool(() => expect_report("triangle 1 --from - --attempts 4", expected, rows))
 }
+
+// The three orders of (margin, margin, far).
+fn corner_rows(margin: F64, far: F64, weight: Str) -> Text {
+  "{margin} {margin} {weight}\n{margin} {far} {weight}\n{far} {margin} {weight}\n"
+}
+
+test "a table with a row right at the margin is solved, though it has far to go" with scenarios {
+  (margin, far) = each((0.05, 0.9), (0.001, 0.998), (0.08, 0.84), (1e-9, 0.999999998))
+  rows = corner_rows(margin, far, "0.333333333")
+  with_tool(() => {
+    ran = run_command("triangle 2 --margin {margin} --from -", input: rows)
+    expect ran.exit_code == 0 and ran.stdout.starts_with("triangle, degree 2: 3 points in 1 group")
+    for at, cell in rows_under("Groups", ran.stdout)[0][4..] {
+      expect number(cell).is_near([1.0, 1.0, 4.0][at] / 6.0, 1e-14)
+    }
+  })
+}
+
+test "a report is solved at a higher degree, with its smallest coordinate as the margin"
+    with scenarios {
+  with_tool(() => {
+    first = run_command("tetrahedron 4 --margin 0.01 --attempts 1 --seed 3").stdout
+    expect first.contains("1.6280505829298964e-02")
+    expect run_command("tetrahedron 5 --margin 0.016280505829298964 --from -", input: first).stdout
+      .starts_with("tetrahedron, degree 5: 14 points")
+  })
+}
+
+test "a row right at the margin doesn't keep another group from going" with scenarios {
+  rows = corner_rows(0.05, 0.9, "0.08") + "0.3333333333333333 0.3333333333333333 0.76"
+  with_tool(() => {
+    expect run_command("triangle 2 --margin 0.05 --from -", input: rows).stdout
+      .starts_with("triangle, degree 2: 3 points")
+  })
+}
