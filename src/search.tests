@@ -1,3 +1,4 @@
+import random
 import ./published
 import ./reading
 
@@ -68,7 +69,7 @@ test "a group near the boundary doesn't keep the others from going" {
 
 fn outcome_from(request: Request, groups: [shapes.Group]) -> Outcome {
   contents = published.typed(request.shape, shapes.points_of(groups), 30)
-  table = Table(request.shape, reading.rows_in(request.shape, contents))
+  table = Table(request.shape, reading.rows_in(request.shape, contents, request.margin))
   run(request, table, batch_size: 2) else panic("a given rule always leaves one")
 }
 
@@ -98,4 +99,68 @@ test "a given rule wins a tie with the attempt that found it" {
   request = Request { shape: :triangle, degree: 6, attempts: 4, seed: 1 }
   found = outcome_of(request).best.rule
   expect outcome_from(request, found.groups).best.start == found
+}
+
+// Returns what's left of these groups when they're given with no attempts.
+fn given_alone(shape: Shape, degree: Degree, margin: Margin, groups: [shapes.Group]) -> Rule {
+  request = Request { shape, degree, attempts: 0, seed: 1, margin }
+  outcome_from(request, groups).best.rule
+}
+
+// Returns a margin from 0 up to this, which is as likely to be narrow as wide.
+fn any_margin(widest: F64, edit rng: random.Rng) -> Margin {
+  if rng.below(2) == 0 { return widest * rng.float() }
+  [0.0, 1e-12, 1e-9, 1e-6, 1e-3][rng.below(5)]
+}
+
+// Moves the group along its line until its smallest coordinate is this one.
+fn press(edit group: shapes.Group, smallest: F64) {
+  low = if group.values[0] < group.values[1] { 0 } else { 1 }
+  group.values[low] = smallest
+  group.values[1 - low] =
+    (1.0 - F64(group.kind.repeats(low)) * smallest) / F64(group.kind.repeats(1 - low))
+}
+
+test "a published rule is found again after a group is moved to the margin, or all but to it" (
+  shape: Shape,
+  seed: u16,
+) {
+  var rng = random.new(seed), groups = published.of_degree_5(shape)
+  margin = any_margin(0.045, edit rng)
+  press(edit groups[1 + rng.below(2)], max(margin + each(0.0, 1e-14, 1e-7), 1e-14))
+  for index, group in given_alone(shape, 5, margin, groups).groups {
+    expect group.weight.is_near(published.of_degree_5(shape)[index].weight, 1e-13)
+  }
+}
+
+// At degree 2, a group near the corners needs no other once it has moved far enough in.
+test "no group is kept because another is at the margin, even in a table that passes unchanged" (
+  shape: Shape,
+  seed: u16,
+) {
+  var rng = random.new(seed)
+  margin = any_margin(0.13, edit rng)
+  (corners, least) = (F64(shape.corners), max(margin, 1e-14))
+  var outer = shapes.Group { kind: shape.kinds()[1], values: [0.0, 1.0, 0.0, 0.0], weight: 1.0 }
+  press(edit outer, least)
+
+  // These weights are exact at degree 2, before they're scaled.
+  share = 1.0 / (corners + 1.0) / (1.0 - corners * least).powi(2)
+  scale = if least == margin { each(1.0, 1.0001) } else { 1.0001 }
+  outer.weight = scale * share / corners
+  center = shapes.Group {
+    kind: shape.kinds()[0],
+    values: [1.0 / corners, 0.0, 0.0, 0.0],
+    weight: scale * (1.0 - share),
+  }
+
+  expect given_alone(shape, 2, margin, [center, outer]).points.size == shape.corners
+}
+
+// The search leaves groups pressed against the margin, and some of these rules could lose a group
+// if those were moved.
+test "a rule that was found is left as it is when it's given back" (seed: u16) {
+  (shape, degree, margin) = (Shape.tetrahedron, 7, 0.02)
+  found = outcome_of(Request { shape, degree, attempts: 1, seed, margin }).best.rule
+  expect given_alone(shape, degree, margin, found.groups) == found
 }
