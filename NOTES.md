@@ -16,7 +16,7 @@
 10. A given rule is held to every rule that a found one is.
 11. No barycentric coordinate of an accepted rule is under the margin, so none in a printed Groups table is.
 12. A report that's read back with `--from`, at its own degree and margin, passes unchanged.
-13. A given table isn't refused, and keeps no needless group, just because a group's coordinates differ in their last bits.
+13. A given table isn't refused, and keeps no needless group, just because a row is at the margin or a group's coordinates differ in their last bits.
 
 ## Other rules
 - The owner has settled these: the tolerance is 1e-12, the symmetry is the full one, degrees go up to 500, and "within 1e-7" doesn't chain.
@@ -38,5 +38,7 @@ With `--from`:
 - A number that's just at a limit passes, though rounding may put it 1e-15 over. That goes for 0.1%, for 1e-7, and for the margin in the coordinate that's worked out as 1 - x - y - z. The starting rule still has to meet the margin exactly.
 - A table is exactly symmetric if all of its rows, to the last bit, are the points of groups whose coordinates add up to 1 within 2e-15. If even one row isn't, the whole table is grouped within 1e-7, and points that are closer than that count as repeated.
 - Numbers count as equal only if all of them are within 1e-7 of each other, whatever the margin. That goes for a group's weights, and for the copies of each of its coordinates.
+- A group is *loosened* by moving it a little way in from the margin. If a table has a row at or near the margin, its groups are loosened and solved again, up to three times, before the table or a removal is refused.
+- A table that passes unchanged could be a report, so it isn't loosened before its first removal, unless a row is nearer to the margin than the search leaves one (within about 1e-15).
 - Only an exactly symmetric table can pass unchanged.
 - A group's coordinates are listed with the most repeated first, and otherwise as in its first row.

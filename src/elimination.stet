@@ -1,5 +1,6 @@
 // Removes groups from a rule one at a time, and keeps the history.
 import ./acceptance { Margin, Rule, Standard }
+import ./loosening
 import ./shapes { Group, Kind }
 import ./solver
 import ./symmetric { Symmetric }
@@ -53,7 +54,13 @@ fn ranked(basis: Symmetric, groups: [Group], margin: Margin) -> List<Candidate> 
 }
 
 // Returns what's left without one group, if that can be solved to the standard.
-fn without(standard: Standard, basis: Symmetric, rule: Rule, index: Size) -> Rule? {
+fn without(
+  standard: Standard,
+  basis: Symmetric,
+  rule: Rule,
+  index: Size,
+  loosens: Bool = false,
+) -> Rule? {
   require index < rule.groups.size
 
   claim if result is some(smaller) {
@@ -77,11 +84,21 @@ fn without(standard: Standard, basis: Symmetric, rule: Rule, index: Size) -> Rul
   // A group has one unknown for each value: its weight, and all of the values but one. With fewer
   // unknowns than equations, only a coincidence would give a solution.
   if rest.sum(group => group.kind.value_count) < basis.size() { return none }
-  standard.accept(solver.solve(basis, rest, standard.margin)) catch _ { none }
+  standard.accept(solver.solve(basis, rest, standard.margin)) catch _ {
+    if loosens { loosening.solve_loosened(standard, basis, rest) } else { none }
+  }
+}
+
+// Loosening is for groups that were given stuck. The search doesn't loosen the ones that it has
+// pressed against the margin, and its reports have to read back as they are. So a table that could
+// be such a report is only loosened once it has changed.
+fn should_loosen(standard: Standard, given: [Group], groups: [Group]) -> Bool {
+  groups.any(group => loosening.is_pinned(standard, group))
+    or (groups != given and given.any(group => loosening.may_be_stuck(standard, group)))
 }
 
 // Removes the least useful group that the rule can do without. Returns false if there's none.
-fn Elimination.remove_one(edit self, standard: Standard, basis: Symmetric) -> Bool {
+fn Elimination.remove_one(edit self, standard: Standard, basis: Symmetric, given: [Group]) -> Bool {
   proved require standard.shape == @start.shape and standard.degree == @start.degree
   proved require standard.margin == @start.margin
 
@@ -99,8 +116,9 @@ fn Elimination.remove_one(edit self, standard: Standard, basis: Symmetric) -> Bo
       and any group in (old @rule).groups { identical(group, row.group) }
   }
 
+  loosens = should_loosen(standard, given, @rule.groups)
   for refused, candidate in ranked(basis, @rule.groups, standard.margin) {
-    smaller = without(standard, basis, @rule, candidate.index) else continue
+    smaller = without(standard, basis, @rule, candidate.index, loosens) else continue
     @removals.push(Removal {
       group: @rule.groups[candidate.index],
       usefulness: candidate.usefulness,
@@ -116,8 +134,14 @@ fn Elimination.remove_one(edit self, standard: Standard, basis: Symmetric) -> Bo
   false
 }
 
-// Removes groups until every removal is refused.
-pub fn eliminate(standard: Standard, basis: Symmetric, start: Rule) -> Elimination {
+// Removes groups until every removal is refused. `given` has the groups of the table that the
+// starting rule was made from, if there was one.
+pub fn eliminate(
+  standard: Standard,
+  basis: Symmetric,
+  start: Rule,
+  given: [Group] = [],
+) -> Elimination {
   proved require standard.shape == start.shape and standard.degree == start.degree
   proved require standard.margin == start.margin
 
@@ -127,6 +151,6 @@ pub fn eliminate(standard: Standard, basis: Symmetric, start: Rule) -> Eliminati
   loop {
     decreases elimination.rule.groups.size
 
-    if not elimination.remove_one(standard, basis) { return elimination }
+    if not elimination.remove_one(standard, basis, given) { return elimination }
   }
 }

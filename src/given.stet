@@ -1,6 +1,7 @@
 // Makes a starting rule of a table that the user gave.
 import ./acceptance { Rule, Standard }
 import ./grouping { Table }
+import ./loosening
 import ./refusal { Refusal }
 import ./shapes { Point }
 import ./solver
@@ -66,7 +67,8 @@ pub fn start(standard: Standard, basis: Symmetric, table: Table) -> Start {
   if unchanged(standard, table) is some(rule) { return Start { rule, adjustment: none } }
 
   rule = standard.accept(solver.polish(basis, table.groups, standard.margin)) catch _ {
-    fail Refusal.unsolved(standard.degree)
+    loosening.solve_loosened(standard, basis, table.groups)
+      else fail Refusal.unsolved(standard.degree)
   }
 
   Start { rule, adjustment: largest_change(table, rule) }

@@ -26,6 +26,9 @@ pub fn Region.new(margin: Margin) -> Region {
 // Returns the length of the region's edges, as a share of the shape's.
 pub fn Region.scale(self, shape: Shape) -> F64 { 1.0 - F64(shape.corners) * @inset }
 
+// The solver leaves no coordinate this close to the margin, even after rounding.
+pub fn Region.least_gap(self, shape: Shape) -> F64 { @scale(shape) * slack / 2.0 }
+
 pub fn Region.inner(self, take group: Group) -> Group {
   claim result.kind == (old group).kind
 

@@ -54,7 +54,7 @@ fn attempt(standard: Standard, basis: Symmetric, seed: Int, number: Int) -> Elim
 // Returns the outcome of the given rule alone, before any attempt.
 fn from_table(standard: Standard, basis: Symmetric, table: Table) -> Outcome {
   given.Start { rule, adjustment } = given.start(standard, basis, table)
-  best = elimination.eliminate(standard, basis, rule)
+  best = elimination.eliminate(standard, basis, rule, table.groups)
   own = GivenResult { points: table.rows.size, adjustment, ended_with: best.rule.points.size }
   Outcome { best, sizes: [], given: own }
 }

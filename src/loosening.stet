@@ -1,0 +1,65 @@
+// The solver's steps shrink to nothing at the margin, so a value that starts there stays there,
+// even if the solution is far away. A given rule can have such values, so before its groups are
+// refused, they're loosened and solved again.
+import ./acceptance { Rule, Standard }
+import ./region { Region }
+import ./shapes { Group }
+import ./solver
+import ./symmetric { Symmetric }
+
+// Both of these are in units of `edge_spacing`, and were tuned on degrees 1 to 13. An inner value
+// under `nearness` may be stuck, and the shifts are tried in turn.
+const nearness = 0.01
+const shifts = [0.02, 0.2, 2.0]
+
+// Returns about how far from a face a rule of this degree has its outermost points.
+fn edge_spacing(standard: Standard) -> F64 { 1.0 / F64(standard.degree + 1).powi(2) }
+
+fn is_near_margin(standard: Standard, inner_value: F64) -> Bool {
+  inner_value < nearness * edge_spacing(standard)
+}
+
+// True if the solver may be unable to move one of the group's values.
+pub fn may_be_stuck(standard: Standard, group: Group) -> Bool {
+  inner = Region(standard.margin).inner(group)
+  inner.values[..group.kind.value_count].any(value => is_near_margin(standard, value))
+}
+
+// True if the group is stuck where the search wouldn't have left it.
+pub fn is_pinned(standard: Standard, group: Group) -> Bool {
+  least = standard.margin + Region(standard.margin).least_gap(standard.shape)
+  group.values[..group.kind.value_count].any(value => value < least)
+}
+
+// Each value moves by a different amount, so that two that were at the margin end up apart.
+fn loosened(standard: Standard, group: Group, shift: F64) -> Group {
+  claim result.kind == group.kind
+
+  region = Region(standard.margin)
+  var inner = region.inner(group)
+  for at, edit value in inner.values[..group.kind.value_count] {
+    if is_near_margin(standard, value) {
+      value += shift * edge_spacing(standard) * (1.0 + 0.5 * F64(at))
+    }
+  }
+
+  region.settled(inner)
+}
+
+// Returns none if no group may be stuck, or loosening doesn't help.
+pub fn solve_loosened(standard: Standard, basis: Symmetric, groups: [Group]) -> Rule? {
+  claim if result is some(rule) {
+    rule.shape == standard.shape
+      and rule.degree == standard.degree
+      and rule.margin == standard.margin
+      and shapes.kinds_of(rule.groups) == shapes.kinds_of(groups)
+  }
+
+  if not groups.any(group => may_be_stuck(standard, group)) { return none }
+  for shift in shifts {
+    start = groups.map(group => loosened(standard, group, shift))
+    return standard.accept(solver.solve(basis, start, standard.margin)) catch _ { continue }
+  }
+
+  none
+}
