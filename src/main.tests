@@ -1,6 +1,7 @@
 // These tests run the real main on a simulated machine, and judge only what it prints.
 import printf
 import server/scenarios { CommandResult, run_command, start_command, write_file }
+import ./published
 
 fn with_tool(scene: fn()) { scenarios.run(main, autostart: false, scene) }
 
@@ -896,5 +897,26 @@ test "a row right at the margin doesn't keep another group from going" with scen
   with_tool(() => {
     expect run_command("triangle 2 --margin 0.05 --from -", input: rows).stdout
       .starts_with("triangle, degree 2: 3 points")
+  })
+}
+
+test "a group whose coordinates differ in their last bits can move them apart" with scenarios {
+  // This is exact at degree 3, and so is its group of 12 alone, once that's off its mirror.
+  groups = [
+    shapes.Group {
+      kind: :s211,
+      values: [0.33239640205107285, 0.0028107938467814963, 0.33239640205107274, 0.0],
+      weight: 0.03172393872198212,
+    },
+    shapes.Group {
+      kind: :s31,
+      values: [0.12346775275757364, 0.6295967417272792, 0.0, 0.0],
+      weight: 0.15482818383405358,
+    },
+  ]
+  rows = published.typed(:tetrahedron, shapes.points_of(groups), 30)
+  with_tool(() => {
+    expect run_command("tetrahedron 3 --from -", input: rows).stdout.lines()[1]
+      == "Given rule: 16 points, passed unchanged, ended with 12."
   })
 }
