@@ -164,3 +164,14 @@ test "a rule that was found is left as it is when it's given back" (seed: u16) {
   found = outcome_of(Request { shape, degree, attempts: 1, seed, margin }).best.rule
   expect given_alone(shape, degree, margin, found.groups) == found
 }
+
+// One group of 6 is a rule of degree 3, but only well away from the mirrors.
+test "groups that are a few bits from a mirror, wherever they are on it, end as one" (seed: u16) {
+  var rng = random.new(seed)
+  groups = List.filled_by(2, _ => {
+    (a, gap) = (0.02 + 0.46 * rng.float(), F64(1 + rng.below(4)) * F64.epsilon() / 4.0)
+    shapes.Group { kind: :s111, values: [1.0 - 2.0 * a, a, a + gap, 0.0], weight: 1.0 / 12.0 }
+  })
+
+  expect given_alone(:triangle, 3, each(1e-9, 0.01), groups).points.size == 6
+}
