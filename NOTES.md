@@ -38,7 +38,7 @@ With `--from`:
 - A number that's just at a limit passes, though rounding may put it 1e-15 over. That goes for 0.1%, for 1e-7, and for the margin in the coordinate that's worked out as 1 - x - y - z. The starting rule still has to meet the margin exactly.
 - A table is exactly symmetric if all of its rows, to the last bit, are the points of groups whose coordinates add up to 1 within 2e-15. If even one row isn't, the whole table is grouped within 1e-7, and points that are closer than that count as repeated.
 - Numbers count as equal only if all of them are within 1e-7 of each other, whatever the margin. That goes for a group's weights, and for the copies of each of its coordinates.
-- A group is *loosened* by moving it a little way in from the margin. If a table has a row at or near the margin, its groups are loosened and solved again, up to three times, before the table or a removal is refused.
-- A table that passes unchanged could be a report, so it isn't loosened before its first removal, unless a row is nearer to the margin than the search leaves one (within about 1e-15).
+- A group is *loosened* by moving it a little way in from the margin, and parting any of its coordinates that are within 1e-7 of each other. If a table has such coordinates, or a row at or near the margin, its groups are loosened and solved again, up to three times, before the table or a removal is refused.
+- A table that passes unchanged could be a report, so it isn't loosened before its first removal, unless it has what the search never leaves: a row within about 1e-15 of the margin, or a group with two coordinates within 1e-14 of each other, away from the margin.
 - Only an exactly symmetric table can pass unchanged.
 - A group's coordinates are listed with the most repeated first, and otherwise as in its first row.

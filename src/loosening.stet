@@ -1,44 +1,68 @@
 // The solver's steps shrink to nothing at the margin, so a value that starts there stays there,
-// even if the solution is far away. A given rule can have such values, so before its groups are
-// refused, they're loosened and solved again.
+// even if the solution is far away. Nor can it part two values that are all but equal, since by
+// symmetry it makes no odds which is the larger. A given rule can have such values, so before its
+// groups are refused, they're loosened and solved again.
 import ./acceptance { Rule, Standard }
 import ./region { Region }
 import ./shapes { Group }
 import ./solver
 import ./symmetric { Symmetric }
 
-// Both of these are in units of `edge_spacing`, and were tuned on degrees 1 to 13. An inner value
-// under `nearness` may be stuck, and the shifts are tried in turn.
+// Both of these are in units of `edge_spacing`, and were tuned on degrees 1 to 13. A value within
+// `nearness` of the margin may be stuck, and the shifts are tried in turn.
 const nearness = 0.01
 const shifts = [0.02, 0.2, 2.0]
+
+// Two values may be stuck together if they're within the first of these. The search leaves none
+// within the second, except at the margin.
+const stuck_gap = 1e-7
+const last_bits = 1e-14
 
 // Returns about how far from a face a rule of this degree has its outermost points.
 fn edge_spacing(standard: Standard) -> F64 { 1.0 / F64(standard.degree + 1).powi(2) }
 
-fn is_near_margin(standard: Standard, inner_value: F64) -> Bool {
-  inner_value < nearness * edge_spacing(standard)
+fn is_near_margin(standard: Standard, value: F64) -> Bool {
+  value - standard.margin < nearness * edge_spacing(standard)
 }
 
-// True if the solver may be unable to move one of the group's values.
+// True if the value is this close to an earlier one, which puts the group all but on a mirror.
+fn has_twin(group: Group, at: Size, gap: F64) -> Bool {
+  group.values[..at].any(earlier => earlier.is_near(group.values[at], gap))
+}
+
+// True if the solver may be unable to move this one of the group's values.
+fn is_stuck(standard: Standard, group: Group, at: Size) -> Bool {
+  is_near_margin(standard, group.values[at]) or has_twin(group, at, stuck_gap)
+}
+
 pub fn may_be_stuck(standard: Standard, group: Group) -> Bool {
-  inner = Region(standard.margin).inner(group)
-  inner.values[..group.kind.value_count].any(value => is_near_margin(standard, value))
+  for at in 0..group.kind.value_count {
+    if is_stuck(standard, group, at) { return true }
+  }
+
+  false
 }
 
-// True if the group is stuck where the search wouldn't have left it.
+// True if the group is stuck where the search wouldn't have left it: right at the margin, or with
+// two values that differ in their last bits, though the margin hasn't pressed them together.
 pub fn is_pinned(standard: Standard, group: Group) -> Bool {
   least = standard.margin + Region(standard.margin).least_gap(standard.shape)
-  group.values[..group.kind.value_count].any(value => value < least)
+  for at, value in group.values[..group.kind.value_count] {
+    if value < least { return true }
+    if has_twin(group, at, last_bits) and not is_near_margin(standard, value) { return true }
+  }
+
+  false
 }
 
-// Each value moves by a different amount, so that two that were at the margin end up apart.
+// Each value moves by a different amount, so that two that were stuck together end up apart.
 fn loosened(standard: Standard, group: Group, shift: F64) -> Group {
   claim result.kind == group.kind
 
   region = Region(standard.margin)
   var inner = region.inner(group)
   for at, edit value in inner.values[..group.kind.value_count] {
-    if is_near_margin(standard, value) {
+    if is_stuck(standard, group, at) {
       value += shift * edge_spacing(standard) * (1.0 + 0.5 * F64(at))
     }
   }

@@ -49,6 +49,25 @@ def check_large_table():
     exact.check_report(report, 8, most_points=120)
 
 
+def check_worked_out(shape, degree, most_points):
+    """Each group's last coordinate is worked out from the others, which splits most of them."""
+    rows = []
+    for _, _, size, weight, *cells in exact.rows_under("Groups", run(shape, degree)):
+        values, last = [float(cell) for cell in cells[:0:-1]], 1.0
+        for value in values:
+            last -= value
+        orders = sorted(set(itertools.permutations(values + [last])))
+        rows += [(order[1:], float(weight) * int(size) / len(orders)) for order in orders]
+
+    for places, fate in [(30, "passed unchanged"), (9, "adjusted by ")]:
+        table = "\n".join(f"{' '.join(map(repr, place))} {weight:.{places}f}" for place, weight in rows)
+        report = run(shape, degree, "--from", "-", rows=table)
+        assert f"Given rule: {len(rows)} points, {fate}" in report, report
+        exact.check_report(report, degree, most_points)
+        again = run(shape, degree, "--from", "-", rows=report)
+        assert again.split("\n\n")[1:4] == report.split("\n\n")[1:4], again
+
+
 # Each of these has points that are far closer than 1e-7.
 check_reads_back("tetrahedron", 14, seed=78)
 check_reads_back("tetrahedron", 20, seed=30)
@@ -57,3 +76,4 @@ check_reads_back("triangle", 25, seed=2)
 check_rounded("triangle", 20)
 check_rounded("tetrahedron", 10)
 check_large_table()
+check_worked_out("tetrahedron", 14, most_points=248)
