@@ -920,3 +920,54 @@ test "a group whose coordinates differ in their last bits can move them apart" w
       == "Given rule: 16 points, passed unchanged, ended with 12."
   })
 }
+
+test "a table that's far too small is refused at once, but its other faults come first"
+    with scenarios {
+  four = "0.125 0.125 0.625 0.25\n0.125 0.625 0.125 0.25\n0.625 0.125 0.125 0.25\n"
+    + "0.125 0.125 0.125 0.25\n"
+  turned = "0.1 0.3 0.3333333333333333\n0.3 0.6 0.3333333333333333\n0.6 0.1 0.3333333333333333\n"
+  (arguments, rows, words) = each(
+    ("tetrahedron 100 --attempts 4", four, "couldn't be solved at degree 100"),
+    ("tetrahedron 500", four, "couldn't be solved at degree 500"),
+    ("triangle 500", turned, "not symmetric"),
+  )
+  expect_refusal(arguments, rows, 1, words)
+}
+
+test "a table with just as many rows as its degree needs passes" with scenarios {
+  rows = """
+    # just as many points as degree 2 needs
+    1.3819660112501056e-01 1.3819660112501056e-01 5.8541019662496840e-01 2.4999999999999994e-01
+    1.3819660112501056e-01 5.8541019662496840e-01 1.3819660112501056e-01 2.4999999999999994e-01
+    5.8541019662496840e-01 1.3819660112501056e-01 1.3819660112501056e-01 2.4999999999999994e-01
+    1.3819660112501056e-01 1.3819660112501056e-01 1.3819660112501056e-01 2.4999999999999994e-01
+
+    """
+  expected = """
+    tetrahedron, degree 2: 4 points in 1 group
+    Given rule: 4 points, passed unchanged, ended with 4.
+    Largest error 5.2e-16. Smallest barycentric coordinate 1.4e-01.
+
+    Groups (each has every order of its barycentric coordinates)
+    group  kind  points                  weight                      b0                      b1                      b2                      b3
+        1   s31       4  2.4999999999999994e-01  1.3819660112501056e-01  1.3819660112501056e-01  1.3819660112501056e-01  5.8541019662496840e-01
+
+    Points (the weights add up to 1)
+                         x                       y                       z                  weight
+    1.3819660112501056e-01  1.3819660112501056e-01  5.8541019662496840e-01  2.4999999999999994e-01
+    1.3819660112501056e-01  5.8541019662496840e-01  1.3819660112501056e-01  2.4999999999999994e-01
+    5.8541019662496840e-01  1.3819660112501056e-01  1.3819660112501056e-01  2.4999999999999994e-01
+    1.3819660112501056e-01  1.3819660112501056e-01  1.3819660112501056e-01  2.4999999999999994e-01
+
+    Errors (each has to be at most 1.0e-12)
+    degree  monomial  orthonormal
+         0   2.2e-16      0.0e+00
+         1   1.1e-16      0.0e+00
+         2   2.8e-16      5.2e-16
+
+    Removals (starting from 4 points in 1 group)
+    step  kind  points  weight  usefulness  refused  left  error
+
+    """
+  with_tool(() => expect_report("tetrahedron 2 --from -", expected, rows))
+}
