@@ -5,6 +5,7 @@ import ./acceptance { Margin, Rule, Standard }
 import ./elimination { Elimination }
 import ./given
 import ./grouping { Table }
+import ./refusal { Refusal }
 import ./shapes { Degree, Shape }
 import ./starting
 import ./symmetric { Symmetric }
@@ -80,6 +81,15 @@ spec fn accounts_for(outcome: Outcome?, ended: Elimination?) -> Bool {
   outcome is some(kept) and kept.best.rule.points.size <= done.rule.points.size
 }
 
+// True if no rule of this degree has so few points.
+spec fn are_too_few(points: Int, shape: Shape, degree: Int) -> Bool {
+  k = degree / 2
+  match shape {
+    :triangle => 2 * points < (k + 1) * (k + 2)
+    :tetrahedron => 6 * points < (k + 1) * (k + 2) * (k + 3)
+  }
+}
+
 // Returns none if no rule was given and no attempt found one. If the given rule can't be solved, it
 // fails before making any attempt.
 pub fn run(
@@ -106,6 +116,18 @@ pub fn run(
   }
 
   claim if succeeds and table is none and result is some(outcome) { outcome.given is none }
+
+  // A table that's too small is refused before any polynomial is built, which can take minutes. Any
+  // other is given its chance.
+  claim if table is some(typed) {
+    if are_too_few(typed.rows.size, request.shape, request.degree) {
+      fails Refusal.unsolved(request.degree)
+        and Standard.new never called
+        and Symmetric.new never called
+    } else {
+      given.start called
+    }
+  }
 
   // No attempt is overlooked, even after one that found nothing.
   claim if succeeds {
