@@ -85,8 +85,8 @@ spec fn accounts_for(outcome: Outcome?, ended: Elimination?) -> Bool {
 spec fn are_too_few(points: Int, shape: Shape, degree: Int) -> Bool {
   k = degree / 2
   match shape {
-    :triangle => 2 * points < (k + 1) * (k + 2)
-    :tetrahedron => 6 * points < (k + 1) * (k + 2) * (k + 3)
+    :triangle => points < (k + 1) * (k + 2) / 2
+    :tetrahedron => points < (k + 1) * (k + 2) * (k + 3) / 6
   }
 }
 
@@ -142,6 +142,10 @@ pub fn run(
         ),
       )
     }
+  }
+
+  if table is some(typed) and typed.rows.size < request.shape.fewest_points(request.degree) {
+    fail Refusal.unsolved(request.degree)
   }
 
   standard = Standard(request.shape, request.degree, request.margin)

@@ -10,6 +10,16 @@ pub table Shape | corners: Int | per_cube: Int {
 // The limit is that of double precision: soon after it, a monomial's integral underflows.
 pub type Degree = Int where 0 <= it <= 500
 
+// A rule needs a point for each independent polynomial of half its degree. With fewer, one of those
+// would be 0 at every point, and its square would seem to have an integral of 0.
+pub fn Shape.fewest_points(self, degree: Degree) -> Size {
+  half = degree / 2
+  match self {
+    :triangle => (half + 1) * (half + 2) / 2
+    :tetrahedron => (half + 1) * (half + 2) * (half + 3) / 6
+  }
+}
+
 // Barycentric coordinates, one for each corner. In a triangle, the fourth is 0.
 pub type Coordinates = [F64; 4]
 

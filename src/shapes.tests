@@ -42,3 +42,15 @@ test "a group is found again from any of its points, and from its first with the
     expect again.kind == kind and points.all(each => again.points().has(each))
   }
 }
+
+test "a rule needs a point for each monomial of up to half its degree" {
+  (shape, degree) = (each(Shape.all), each(0, 1, 2, 3, 10, 101, 500))
+  var monomials = 0
+  for a in 0..=degree / 2 {
+    for b in 0..=degree / 2 - a {
+      monomials += if shape is :triangle { 1 } else { degree / 2 - a - b + 1 }
+    }
+  }
+
+  expect shape.fewest_points(degree) == monomials
+}
