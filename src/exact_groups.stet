@@ -19,10 +19,11 @@ fn y_and_z(point: Point) -> (u64, u64) {
 }
 
 // Of two rows at one place, only the later is kept. So the other is left without a group.
-fn places_of(rows: [Row]) -> Places {
+fn places_of(rows: [Row], cluster: [Size]) -> Places {
   var places = Places()
-  for index, row in rows {
-    places.get_or_insert(y_and_z(row.point), Map()).put(row.point.coordinates[1].bits(), index)
+  for index in cluster {
+    point = rows[index].point
+    places.get_or_insert(y_and_z(point), Map()).put(point.coordinates[1].bits(), index)
   }
 
   places
@@ -57,14 +58,13 @@ fn choices_for(shape: Shape, rows: [Row], places: Places, index: Size) -> List<F
   choices
 }
 
-// Returns groups that have each row exactly once, in the order of their first rows, if any do.
-pub fn find(shape: Shape, rows: [Row]) -> List<Found>? {
-  places = places_of(rows)
-  var is_free = List.filled(rows.size, true)
+// Returns groups that have each of the cluster's rows exactly once, if any do.
+fn cover(shape: Shape, rows: [Row], cluster: [Size], edit is_free: [Bool]) -> List<Found>? {
+  places = places_of(rows, cluster)
 
   // Beside each group that's been chosen are the other choices for its first row.
   var chosen = List<(Found, List<Found>)>()
-  while is_free.find(true) is some(index) {
+  while cluster.first_where(index => is_free[index]) is some(index) {
     var choices = choices_for(shape, rows, places, index)
     choices.retain(choice => choice.sources.all(source => is_free[source]))
     while choices.is_empty() {
@@ -79,4 +79,13 @@ pub fn find(shape: Shape, rows: [Row]) -> List<Found>? {
   }
 
   chosen.map(step => step.0)
+}
+
+// Returns groups that have each row exactly once, in the order of their first rows, if any do. No
+// group may span two clusters, so a dead end in one never undoes the choices in another.
+pub fn find(shape: Shape, rows: [Row], clusters: [List<Size>]) -> List<Found>? {
+  var found = List<Found>(), is_free = List.filled(rows.size, true)
+  for cluster in clusters { found.append(try cover(shape, rows, cluster, edit is_free)) }
+  found.sort_by_int(each => each.sources.min() else panic("a group has points"))
+  found
 }

@@ -1,4 +1,5 @@
 // Finds the symmetric groups that the rows of a given rule make up.
+import ./clusters
 import ./exact_groups { Found }
 import ./reading { Row }
 import ./refusal { Refusal }
@@ -59,15 +60,22 @@ fn group_of(shape: Shape, rows: [Row], members: [Size]) -> Found {
 }
 
 // Groups the rows, counting numbers that are close as equal.
-fn close_groups(shape: Shape, rows: [Row]) -> List<Found> {
-  sorted_places = rows.map(row => {
-    var place = row.point.coordinates
-    place.sort_by(value => value)
-    place
-  })
+fn close_groups(
+  shape: Shape,
+  rows: [Row],
+  sorted_places: [Coordinates],
+  take ungrouped: List<List<Size>>,
+) -> List<Found> {
+  var cluster_of = List.filled(rows.size, 0)
+  for number, cluster in ungrouped {
+    for index in cluster { cluster_of[index] = number }
+  }
 
-  var found = List<Found>(), left: List<Size> = List.filled_by(rows.size, index => index)
-  while left.first() is some(first) {
+  // The rows are taken in order, so that the first fault is the one that's named.
+  var found = List<Found>()
+  for first in 0..rows.size {
+    edit left = ungrouped[cluster_of[first]]
+    if left.first() != first { continue }
     members = left.filter(index => gap(sorted_places[index], sorted_places[first]) <= closeness)
     found.push(group_of(shape, rows, members))
     left.retain(index => not members.has(index))
@@ -76,11 +84,22 @@ fn close_groups(shape: Shape, rows: [Row]) -> List<Found> {
   found
 }
 
+fn groups_in(shape: Shape, rows: [Row]) -> List<Found> {
+  sorted_places = rows.map(row => {
+    var place = row.point.coordinates
+    place.sort_by(value => value)
+    place
+  })
+
+  alike = clusters.of(sorted_places, closeness)
+  exact_groups.find(shape, rows, alike) else close_groups(shape, rows, sorted_places, alike)
+}
+
 // The groups are in the order of their first rows.
 pub fn Table.new(shape: Shape, take rows: List<Row>) -> Table {
   claim if succeeds { identical(result.rows, old rows) }
 
-  found = exact_groups.find(shape, rows) else close_groups(shape, rows)
+  found = groups_in(shape, rows)
   groups = found.map(each => each.group)
   sources = found.flat_map(each => copy each.sources)
   is_one_to_one = shapes.points_of(groups).size == rows.size
