@@ -971,3 +971,92 @@ test "a table with just as many rows as its degree needs passes" with scenarios 
     """
   with_tool(() => expect_report("tetrahedron 2 --from -", expected, rows))
 }
+
+fn warning(group: Int) -> Text {
+  "cubature: warning: points all but coincide in group {group}\n"
+}
+
+test "a given group whose points are bits apart gets its report, and a warning" with scenarios {
+  expected = """
+    triangle, degree 1: 6 points in 1 group
+    Given rule: 6 points, passed unchanged, ended with 6.
+    Largest error 1.7e-16. Smallest barycentric coordinate 1.5e-01.
+
+    Groups (each has every order of its barycentric coordinates)
+    group  kind  points                  weight                      b0                      b1                      b2
+        1  s111       6  1.6666666666666666e-01  6.9999999999999996e-01  1.4999999999999999e-01  1.5000000000000005e-01
+
+    Points (the weights add up to 1)
+                         x                       y                  weight
+    1.4999999999999999e-01  1.5000000000000005e-01  1.6666666666666666e-01
+    1.5000000000000005e-01  1.4999999999999999e-01  1.6666666666666666e-01
+    6.9999999999999996e-01  1.5000000000000005e-01  1.6666666666666666e-01
+    1.5000000000000005e-01  6.9999999999999996e-01  1.6666666666666666e-01
+    6.9999999999999996e-01  1.4999999999999999e-01  1.6666666666666666e-01
+    1.4999999999999999e-01  6.9999999999999996e-01  1.6666666666666666e-01
+
+    Errors (each has to be at most 1.0e-12)
+    degree  monomial  orthonormal
+         0   1.1e-16      1.1e-16
+         1   1.7e-16      1.6e-16
+
+    Removals (starting from 6 points in 1 group)
+    step  kind  points  weight  usefulness  refused  left  error
+
+    """
+  with_tool(() => {
+    expect run_command("triangle 1 --from -", input: six_rows("0.16666666666666666"))
+      == CommandResult { exit_code: 0, stdout: expected, stderr: warning(1) }
+  })
+}
+
+test "points that are 7.6e-6 apart get a warning" with scenarios {
+  rows = """
+    # 7.6e-6 apart
+    0.2499980926513672 0.2499980926513672 0.25000572204589844 0.25
+    0.2499980926513672 0.25000572204589844 0.2499980926513672 0.25
+    0.25000572204589844 0.2499980926513672 0.2499980926513672 0.25
+    0.2499980926513672 0.2499980926513672 0.2499980926513672 0.25
+
+    """
+  expected = """
+    tetrahedron, degree 1: 4 points in 1 group
+    Given rule: 4 points, passed unchanged, ended with 4.
+    Largest error 2.2e-16. Smallest barycentric coordinate 2.5e-01.
+
+    Groups (each has every order of its barycentric coordinates)
+    group  kind  points                  weight                      b0                      b1                      b2                      b3
+        1   s31       4  2.5000000000000000e-01  2.4999809265136719e-01  2.4999809265136719e-01  2.4999809265136719e-01  2.5000572204589844e-01
+
+    Points (the weights add up to 1)
+                         x                       y                       z                  weight
+    2.4999809265136719e-01  2.4999809265136719e-01  2.5000572204589844e-01  2.5000000000000000e-01
+    2.4999809265136719e-01  2.5000572204589844e-01  2.4999809265136719e-01  2.5000000000000000e-01
+    2.5000572204589844e-01  2.4999809265136719e-01  2.4999809265136719e-01  2.5000000000000000e-01
+    2.4999809265136719e-01  2.4999809265136719e-01  2.4999809265136719e-01  2.5000000000000000e-01
+
+    Errors (each has to be at most 1.0e-12)
+    degree  monomial  orthonormal
+         0   0.0e+00      2.2e-16
+         1   0.0e+00      2.2e-16
+
+    Removals (starting from 4 points in 1 group)
+    step  kind  points  weight  usefulness  refused  left  error
+
+    """
+  with_tool(() => {
+    expect run_command("tetrahedron 1 --from -", input: rows)
+      == CommandResult { exit_code: 0, stdout: expected, stderr: warning(1) }
+  })
+}
+
+test "a found rule whose points all but coincide gets a warning" with scenarios {
+  (arguments, group) = each(
+    ("tetrahedron 11 --margin 0.005 --attempts 1 --seed 37", 8),
+    ("triangle 19 --attempts 1 --seed 120", 3),
+  )
+  with_tool(() => {
+    ran = run_command(arguments)
+    expect ran.exit_code == 0 and ran.stderr == warning(group)
+  })
+}
