@@ -1,5 +1,6 @@
 // These tests run the real main on a simulated machine, and judge only what it prints.
 import printf
+import random
 import server/scenarios { CommandResult, run_command, start_command, write_file }
 import ./published
 
@@ -1058,5 +1059,53 @@ test "a found rule whose points all but coincide gets a warning" with scenarios 
   with_tool(() => {
     ran = run_command(arguments)
     expect ran.exit_code == 0 and ran.stderr == warning(group)
+  })
+}
+
+// Works out the warning from the printed tables alone.
+fn warning_for(printed: Str) -> Text {
+  places = rows_under("Points", printed).map(row => row[..row.size - 1].map(cell => number(cell)))
+  owners = rows_under("Groups", printed).flat_map(row => {
+    List.filled(row[2].to_int() else panic("that's not a count"), number(row[0]))
+  })
+
+  for at, place in places {
+    close = places.count(other => {
+      List.filled_by(place.size, axis => (place[axis] - other[axis]).abs()).all(gap => gap < 1e-5)
+    })
+
+    if close > 1 {
+      return warning(owners[at].to_int() else panic("that's not a group"))
+    }
+  }
+
+  ""
+}
+
+// One group of a rule of degree 5 is split or doubled, by a little more or less than the limit. A
+// double never lasts, so the warning for it has to go with it.
+test "the warning names the first group that has a printed point too close to another" (
+  shape: Shape,
+  seed: u16,
+) with scenarios {
+  var rng = random.new(seed), groups = published.of_degree_5(shape)
+  at = rng.below(groups.size)
+  var point = groups[at].points()[0]
+  shift = 2e-6 + 1e-5 * rng.float()
+  point.coordinates[rng.below(shape.corners - 1)] += shift
+  point.coordinates[shape.corners - 1] -= shift
+  moved = shapes.Group.through(shape, point)
+  total = groups[at].total_weight()
+  if each(false, true) {
+    groups[at].weight /= 2.0
+    groups.push(shapes.Group { ..moved, weight: total / 2.0 / F64(moved.kind.size) })
+  } else {
+    groups[at] = shapes.Group { ..moved, weight: total / F64(moved.kind.size) }
+  }
+
+  rows = published.typed(shape, shapes.points_of(groups), 30)
+  with_tool(() => {
+    ran = run_command("{shape.name} {each(1, 5)} --from -", input: rows)
+    expect ran.exit_code == 0 and ran.stderr == warning_for(ran.stdout)
   })
 }
