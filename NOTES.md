@@ -17,6 +17,7 @@
 11. No barycentric coordinate of an accepted rule is under the margin, so none in a printed Groups table is.
 12. A report that's read back with `--from`, at its own degree and margin, passes unchanged.
 13. A given table isn't refused, and keeps no needless group, just because a row is at the margin or a group's coordinates differ in their last bits.
+14. The warning appears exactly when two printed points differ by less than 1e-5 in each of x, y and z. It never changes the report or the exit code.
 
 ## Other rules
 - The owner has settled these: the tolerance is 1e-12, the symmetry is the full one, degrees go up to 500, and "within 1e-7" doesn't chain.

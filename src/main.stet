@@ -11,6 +11,7 @@ import ./refusal { Refusal }
 import ./report
 import ./search { Outcome, Request }
 import ./shapes { Degree, Shape }
+import ./spacing
 
 const default_attempts = 64
 
@@ -51,8 +52,24 @@ fn refuse(reason: Refusal) -> u8 {
   io.report(reason.exit_code(), "cubature: {system.unquoted_line(reason.message())}")
 }
 
+fn warn_of_group(index: Size) {
+  Log.line("cubature: warning: points all but coincide in group {index + 1}")
+}
+
 // Prints what the search found, and returns the exit code.
 fn finish(request: Request, found: Outcome?, is_margin_chosen: Bool) -> u8 {
+  // There's one warning, after the whole report, just when the rule in it has a crowded group.
+  claim warn_of_group.calls.size <= 1
+  claim before warn_of_group(index) {
+    io.write_stdout returned _
+      and found is some(outcome)
+      and spacing.first_crowded_group(outcome.best.rule) == index
+  }
+
+  claim if result == 0 and found is some(outcome) {
+    spacing.first_crowded_group(outcome.best.rule) is none or warn_of_group called
+  }
+
   outcome = found else {
     limit = if is_margin_chosen { " within a margin of {request.margin}" } else { "" }
     message = "no starting rule could be solved to the tolerance{limit}"
@@ -63,6 +80,7 @@ fn finish(request: Request, found: Outcome?, is_margin_chosen: Bool) -> u8 {
     return io.report(3, "cubature: the output is incomplete: {e}")
   }
 
+  if spacing.first_crowded_group(outcome.best.rule) is some(index) { warn_of_group(index) }
   0
 }
 

@@ -28,7 +28,7 @@ test "the printed rule is positive, inside and exact on every x^a y^b z^c" (
 ) with scenarios {
   with_tool(() => {
     ran = run_command("{shape.name} {degree} --attempts 1 --seed={seed}")
-    expect ran.exit_code == 0 and ran.stderr == ""
+    expect ran.exit_code == 0 and ran.stderr == warning_for(ran.stdout)
     axes = if shape is :triangle { 2 } else { 3 }
     points = rows_under("Points", ran.stdout).map(row => row.map(cell => number(cell)))
     expect ran.stdout.starts_with("{shape.name}, degree {degree}: {points.size} point")
