@@ -1109,3 +1109,20 @@ test "the warning names the first group that has a printed point too close to an
     expect ran.exit_code == 0 and ran.stderr == warning_for(ran.stdout)
   })
 }
+
+test "the help says that - is standard input, and no more" with scenarios {
+  with_tool(() => {
+    ran = run_command(each("--help", "-h"))
+    expect ran.exit_code == 0 and ran.stderr == "" and ran.stdout.starts_with("usage: cubature")
+    expect ran.stdout.contains("start from this rule (- for standard input)\n")
+    expect not ran.stdout.contains("output")
+  })
+}
+
+test "help that can't be written ends the tool with 3" with scenarios {
+  with_tool(() => {
+    process = start_command("--help")
+    process.close_output()
+    expect process.wait_for_exit(1m) == 3
+  })
+}

@@ -27,3 +27,6 @@ for stream in unwritable_streams():
     # A rule that wasn't printed gets no warning.
     ran = run(CROWDED, stdout=stream)
     assert ran.returncode == 3 and "warning" not in ran.stderr, ran
+
+    ran = run(["--help"], stdout=stream)
+    assert ran.returncode == 3 and "the output is incomplete" in ran.stderr, ran
