@@ -127,6 +127,10 @@ fn main() -> u8 {
     }
   }
 
+  // Whatever it prints, it sees for itself whether that was written. The console wouldn't tell it.
+  claim Console.line never called and Console.print never called
+  claim if result == 0 { io.write_stdout returned _ }
+
   Options { shape, degree, attempts, seed, from, margin } = cli.read<Options>("cubature") catch e {
     return cli.report(e)
   }
