@@ -29,7 +29,7 @@
 - Of two rules with the same point count, the one whose smallest barycentric coordinate is larger wins. If that ties too, the earlier attempt does, and a given rule counts as the earliest.
 - The history is that of the winner alone, whether it's an attempt or the given rule.
 - An attempt that can't solve any of six starting rules, each larger than the last, is left out. The command fails only if every attempt is, and no rule was given. Its message then gives the margin only if `--margin` was given.
-- A reader that closes the pipe before the report is written gets exit code 3.
+- A reader that closes the pipe before the report or the help is written gets exit code 3.
 
 With `--from`:
 - A run of spaces, tabs and commas parts two numbers as one would. A line of commas alone isn't blank. A byte order mark is skipped, and a comment needn't be UTF-8.

@@ -52,6 +52,21 @@ fn refuse(reason: Refusal) -> u8 {
   io.report(reason.exit_code(), "cubature: {system.unquoted_line(reason.message())}")
 }
 
+// Returns the exit code, which is 0 if all of it was written.
+fn print(text: Str) -> u8 {
+  io.write_stdout(text) catch e {
+    return io.report(3, "cubature: the output is incomplete: {e}")
+  }
+
+  0
+}
+
+// The library words the help for `-` as if the file might be written too.
+fn print_help(lines: [LogLine]) -> u8 {
+  help = lines.map(line => "{line.unquoted()}\n").join("")
+  print(help.replace("standard input or output", "standard input"))
+}
+
 fn warn_of_group(index: Size) {
   Log.line("cubature: warning: points all but coincide in group {index + 1}")
 }
@@ -76,10 +91,8 @@ fn finish(request: Request, found: Outcome?, is_margin_chosen: Bool) -> u8 {
     return io.report(1, "cubature: {system.unquoted_line(message)}")
   }
 
-  io.write_stdout(report.text(request, outcome)) catch e {
-    return io.report(3, "cubature: the output is incomplete: {e}")
-  }
-
+  exit_code = print(report.text(request, outcome))
+  if exit_code != 0 { return exit_code }
   if spacing.first_crowded_group(outcome.best.rule) is some(index) { warn_of_group(index) }
   0
 }
@@ -115,10 +128,18 @@ fn main() -> u8 {
     table is none or any read_table(_, _, _) returned read { identical(table, some(read)) }
   }
 
-  claim before io.write_stdout(_) { search.run returned some(_) }
-  claim if result == 0 { search.run returned some(_) }
+  // It prints, and ends with 0, only if it found a rule or the command line asked for help.
+  claim before io.write_stdout(_) {
+    search.run returned some(_)
+      or any cli.read<Options>(_, _, _, _, _) failed stop { stop.reason is :help }
+  }
 
-  // It ends with 0 only if it found a rule, and printed the whole report of it and nothing else.
+  claim if result == 0 {
+    search.run returned some(_)
+      or any cli.read<Options>(_, _, _, _, _) failed stop { stop.reason is :help }
+  }
+
+  // If it found a rule, it ends with 0 only if it printed the whole report of it and nothing else.
   claim every search.run(request, _, _) returned found {
     match found {
       some(outcome) =>
@@ -131,8 +152,11 @@ fn main() -> u8 {
   claim Console.line never called and Console.print never called
   claim if result == 0 { io.write_stdout returned _ }
 
-  Options { shape, degree, attempts, seed, from, margin } = cli.read<Options>("cubature") catch e {
-    return cli.report(e)
+  Options { shape, degree, attempts, seed, from, margin } = cli.read<Options>(
+    "cubature",
+    prints_help: false,
+  ) catch e {
+    return if e.reason is :help { print_help(e.help) } else { cli.report(e) }
   }
 
   margin_in_force = margin else default_margin
