@@ -3,6 +3,7 @@ import ./acceptance { Margin, Rule, Standard }
 import ./loosening
 import ./shapes { Group, Kind }
 import ./solver
+import ./spacing
 import ./symmetric { Symmetric }
 
 // A group that might be removed. Its usefulness is its leverage for each point that it costs.
@@ -53,13 +54,14 @@ fn ranked(basis: Symmetric, groups: [Group], margin: Margin) -> List<Candidate> 
   candidates
 }
 
-// Returns what's left without one group, if that can be solved to the standard.
+// Returns what's left without one group, if that can be solved to the standard. To try harder is
+// to part any points that meet, and to loosen any groups that are stuck.
 fn without(
   standard: Standard,
   basis: Symmetric,
   rule: Rule,
   index: Size,
-  loosens: Bool = false,
+  tries_harder: Bool = false,
 ) -> Rule? {
   require index < rule.groups.size
 
@@ -84,21 +86,23 @@ fn without(
   // A group has one unknown for each value: its weight, and all of the values but one. With fewer
   // unknowns than equations, only a coincidence would give a solution.
   if rest.sum(group => group.kind.value_count) < basis.size() { return none }
-  standard.accept(solver.solve(basis, rest, standard.margin)) catch _ {
-    if loosens { loosening.solve_loosened(standard, basis, rest) } else { none }
+  solved = solver.solve(basis, rest, standard.margin)
+  if not tries_harder {
+    return standard.accept(solved) catch _ { none }
+  }
+
+  standard.accept(spacing.separated(solved)) catch _ {
+    loosening.solve_loosened(standard, basis, rest)
   }
 }
 
-// Loosening is for groups that were given stuck. The search doesn't loosen the ones that it has
-// pressed against the margin, and its reports have to read back as they are. So a table that could
-// be such a report is only loosened once it has changed.
-fn should_loosen(standard: Standard, given: [Group], groups: [Group]) -> Bool {
-  groups.any(group => loosening.is_pinned(standard, group))
-    or (groups != given and given.any(group => loosening.may_be_stuck(standard, group)))
-}
-
 // Removes the least useful group that the rule can do without. Returns false if there's none.
-fn Elimination.remove_one(edit self, standard: Standard, basis: Symmetric, given: [Group]) -> Bool {
+fn Elimination.remove_one(
+  edit self,
+  standard: Standard,
+  basis: Symmetric,
+  tries_harder: Bool,
+) -> Bool {
   proved require standard.shape == @start.shape and standard.degree == @start.degree
   proved require standard.margin == @start.margin
 
@@ -116,9 +120,8 @@ fn Elimination.remove_one(edit self, standard: Standard, basis: Symmetric, given
       and any group in (old @rule).groups { identical(group, row.group) }
   }
 
-  loosens = should_loosen(standard, given, @rule.groups)
   for refused, candidate in ranked(basis, @rule.groups, standard.margin) {
-    smaller = without(standard, basis, @rule, candidate.index, loosens) else continue
+    smaller = without(standard, basis, @rule, candidate.index, tries_harder) else continue
     @removals.push(Removal {
       group: @rule.groups[candidate.index],
       usefulness: candidate.usefulness,
@@ -132,6 +135,13 @@ fn Elimination.remove_one(edit self, standard: Standard, basis: Symmetric, given
   }
 
   false
+}
+
+// A report has to read back as it is, and the search leaves groups pressed against the margin. So a
+// table that could be a report gets no more than the search gave it, until it has changed.
+fn deserves_more(standard: Standard, given: [Group], groups: [Group]) -> Bool {
+  loosening.are_pinned(standard, groups)
+    or (groups != given and given.any(group => loosening.may_be_stuck(standard, group)))
 }
 
 // Removes groups until every removal is refused. `given` has the groups of the table that the
@@ -151,6 +161,14 @@ pub fn eliminate(
   loop {
     decreases elimination.rule.groups.size
 
-    if not elimination.remove_one(standard, basis, given) { return elimination }
+    // An attempt only tries harder as a last resort, so that never costs it a point.
+    is_deserved = deserves_more(standard, given, elimination.rule.groups)
+    if is_deserved
+        and given.is_empty()
+        and elimination.remove_one(standard, basis, tries_harder: false) {
+      continue
+    }
+
+    if not elimination.remove_one(standard, basis, tries_harder: is_deserved) { return elimination }
   }
 }

@@ -5,6 +5,7 @@ import ./loosening
 import ./refusal { Refusal }
 import ./shapes { Point }
 import ./solver
+import ./spacing
 import ./symmetric { Symmetric }
 
 // `adjustment` is the largest change to any row's numbers, or none if they passed unchanged.
@@ -66,7 +67,8 @@ pub fn start(standard: Standard, basis: Symmetric, table: Table) -> Start {
 
   if unchanged(standard, table) is some(rule) { return Start { rule, adjustment: none } }
 
-  rule = standard.accept(solver.polish(basis, table.groups, standard.margin)) catch _ {
+  solved = solver.polish(basis, table.groups, standard.margin)
+  rule = standard.accept(spacing.separated(solved)) catch _ {
     loosening.solve_loosened(standard, basis, table.groups)
       else fail Refusal.unsolved(standard.degree)
   }

@@ -129,7 +129,16 @@ test "no group is kept for the sake of another's last bits" (shape: Shape, seed:
   var rng = random.new(seed)
   var groups = published.inexact(shape, edit rng)
   for edit group in groups { group.weight = 1.0 / F64(groups.size * group.kind.size) }
-  start = start_from(shape, 1, blurred(shape, groups, 1.0, edit rng)).rule
-  done = elimination.eliminate(Standard(shape, 1), Symmetric(shape, 1), start)
+  if each(false, true) {  // These are all near the corners.
+    for edit group in groups {
+      group.values[group.kind.value_count - 1] *= 1e3
+      group.normalize()
+    }
+  }
+
+  contents = blurred(shape, groups, 1.0, edit rng)
+  given = Table(shape, reading.rows_in(shape, contents)).groups
+  start = start_from(shape, 1, contents).rule
+  done = elimination.eliminate(Standard(shape, 1), Symmetric(shape, 1), start, given)
   expect done.rule.groups.size == 1
 }

@@ -6,6 +6,7 @@ import ./acceptance { Rule, Standard }
 import ./region { Region }
 import ./shapes { Group }
 import ./solver
+import ./spacing
 import ./symmetric { Symmetric }
 
 // Both of these are in units of `edge_spacing`, and were tuned on degrees 1 to 13. A value within
@@ -13,17 +14,11 @@ import ./symmetric { Symmetric }
 const nearness = 0.01
 const shifts = [0.02, 0.2, 2.0]
 
-// Two values may be stuck together if they're within the first of these. The search leaves none
-// within the second, except at the margin.
-const stuck_gap = 1e-7
+const stuck_gap = 1e-7  // Two values that are this close may be stuck together.
 const last_bits = 1e-14
 
 // Returns about how far from a face a rule of this degree has its outermost points.
 fn edge_spacing(standard: Standard) -> F64 { 1.0 / F64(standard.degree + 1).powi(2) }
-
-fn is_near_margin(standard: Standard, value: F64) -> Bool {
-  value - standard.margin < nearness * edge_spacing(standard)
-}
 
 // True if the value is this close to an earlier one, which puts the group all but on a mirror.
 fn has_twin(group: Group, at: Size, gap: F64) -> Bool {
@@ -32,7 +27,8 @@ fn has_twin(group: Group, at: Size, gap: F64) -> Bool {
 
 // True if the solver may be unable to move this one of the group's values.
 fn is_stuck(standard: Standard, group: Group, at: Size) -> Bool {
-  is_near_margin(standard, group.values[at]) or has_twin(group, at, stuck_gap)
+  group.values[at] - standard.margin < nearness * edge_spacing(standard)
+    or has_twin(group, at, stuck_gap)
 }
 
 pub fn may_be_stuck(standard: Standard, group: Group) -> Bool {
@@ -43,13 +39,20 @@ pub fn may_be_stuck(standard: Standard, group: Group) -> Bool {
   false
 }
 
-// True if the group is stuck where the search wouldn't have left it: right at the margin, or with
-// two values that differ in their last bits, though the margin hasn't pressed them together.
-pub fn is_pinned(standard: Standard, group: Group) -> Bool {
+fn are_alike(a: Group, b: Group) -> Bool {
+  (first, second) = (a.coordinates().sorted_by(v => v), b.coordinates().sorted_by(v => v))
+  [0, 1, 2, 3].all(at => first[at].is_near(second[at], last_bits))
+}
+
+// True if a value is nearer to the margin than the solver leaves one, or if two groups, or two of a
+// group's values, differ only in their last bits. A found rule is seldom like that.
+pub fn are_pinned(standard: Standard, groups: [Group]) -> Bool {
   least = standard.margin + Region(standard.margin).least_gap(standard.shape)
-  for at, value in group.values[..group.kind.value_count] {
-    if value < least { return true }
-    if has_twin(group, at, last_bits) and not is_near_margin(standard, value) { return true }
+  for index, group in groups {
+    if groups[..index].any(earlier => are_alike(earlier, group)) { return true }
+    for at, value in group.values[..group.kind.value_count] {
+      if value < least or has_twin(group, at, last_bits) { return true }
+    }
   }
 
   false
@@ -82,7 +85,8 @@ pub fn solve_loosened(standard: Standard, basis: Symmetric, groups: [Group]) -> 
   if not groups.any(group => may_be_stuck(standard, group)) { return none }
   for shift in shifts {
     start = groups.map(group => loosened(standard, group, shift))
-    return standard.accept(solver.solve(basis, start, standard.margin)) catch _ { continue }
+    solved = solver.solve(basis, start, standard.margin)
+    return standard.accept(spacing.separated(solved)) catch _ { continue }
   }
 
   none

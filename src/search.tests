@@ -128,8 +128,11 @@ test "a published rule is found again after a group is moved to the margin, or a
   var rng = random.new(seed), groups = published.of_degree_5(shape)
   margin = any_margin(0.045, edit rng)
   press(edit groups[1 + rng.below(2)], max(margin + each(0.0, 1e-14, 1e-7), 1e-14))
-  for index, group in given_alone(shape, 5, margin, groups).groups {
-    expect group.weight.is_near(published.of_degree_5(shape)[index].weight, 1e-13)
+
+  // Two groups of one kind may trade places.
+  expected = published.of_degree_5(shape).sorted_by(group => group.weight)
+  for at, group in given_alone(shape, 5, margin, groups).groups.sorted_by(group => group.weight) {
+    expect group.weight.is_near(expected[at].weight, 1e-13)
   }
 }
 
@@ -174,4 +177,11 @@ test "groups that are a few bits from a mirror, wherever they are on it, end as 
   })
 
   expect given_alone(:triangle, 3, each(1e-9, 0.01), groups).points.size == 6
+}
+
+// On the way down, this attempt is refused a removal because two points meet. Parting
+// them there would lead to a larger rule.
+test "an attempt doesn't part points while it has another way to go on" {
+  request = Request { shape: :tetrahedron, degree: 10, attempts: 1, seed: 1017, margin: 0.02 }
+  expect outcome_of(request).best.rule.points.size == 91
 }

@@ -11,7 +11,6 @@ import ./matrix { Cholesky, Matrix }
 import ./orthonormal { Jet }
 import ./region { Region }
 import ./shapes { Group }
-import ./spacing
 import ./symmetric { Symmetric }
 
 // These were tuned on degrees 8 to 30. They affect how small a rule is found and how soon, but not
@@ -130,7 +129,7 @@ fn Fit.improved(self, basis: Symmetric, region: Region, edit damping: F64) -> Fi
 }
 
 // Returns the same groups, as near to exact as it could bring them. That may not be near at all.
-// They have to start within the margin. Points that meet on the way are parted at the end.
+// They have to start within the margin.
 pub fn solve(
   basis: Symmetric,
   take groups: List<Group>,
@@ -143,10 +142,10 @@ pub fn solve(
   loop {
     error_before = fit.error
     for _ in 0..steps_per_round {
-      fit = fit.improved(basis, region, edit damping) else return spacing.separated(fit.groups)
+      fit = fit.improved(basis, region, edit damping) else return fit.groups
     }
 
-    if fit.error > progress_per_round * error_before { return spacing.separated(fit.groups) }
+    if fit.error > progress_per_round * error_before { return fit.groups }
   }
 }
 
