@@ -27,6 +27,10 @@ The time climbs steeply from there, and nothing is printed until the end, so use
 
 Fewer attempts give a poorer rule. It's still exact, but it's likelier to have a group right at the margin, or points that all but coincide.
 
+**Points all but coincide** if two printed ones differ by less than 1e-5 in each of x, y and a tetrahedron's z. They may be in one group or in two, and the rule may be found or given. One line then follows the report, on standard error, and names the lowest-numbered group that has such a point. The report and the exit code are the same either way.
+
+    cubature: warning: points all but coincide in group 8
+
 ## Choosing the margin
 `--margin M` is the least that a barycentric coordinate may be. M is a decimal number from 0 to 0.2, with or without an exponent, and is 1e-9 by default. It holds for the starting rule, after each removal and for a given rule, and a coordinate equal to M passes.
 
@@ -53,7 +57,7 @@ Even with a margin of 0, every point has to be strictly inside. A coordinate of 
 
 **Groups** are listed in the order of their first rows. Barycentric coordinates or weights within 1e-7 count as equal, so nine places are enough, unless two points are that close or rounding takes one under the margin. A table that's exactly symmetric keeps its groups however close its points, so every report reads back at its own degree and margin.
 
-**The search** leaves the numbers as they are if they meet every rule at DEGREE, and otherwise solves the same groups again. That's the history's starting rule, so one of a higher degree is a fair start. `--attempts` is 0 by default. Any attempts are the ones that the seed gives without `--from`, and the given rule competes with them, as the earliest.
+**The search** leaves the numbers as they are if they meet every rule at DEGREE, and otherwise solves the same groups again. That's the history's starting rule, so one of a higher degree is a fair start. A row may be right at the margin, and a group's coordinates may differ in just their last bits, though such a group counts in full and never shrinks to a smaller kind. The solver only looks near the table, so it can miss a solution that's far away. `--attempts` is 0 by default. Any attempts are the ones that the seed gives without `--from`, and the given rule competes with them, as the earliest.
 
 **The report** gains a second line, in one of these forms:
 
@@ -71,6 +75,8 @@ Even with a margin of 0, every point has to be strictly inside. A coordinate of 
 | 1 | weights with another sum |
 | 1 | a group with a point missing, repeated or of another weight |
 | 1 | groups that can't be solved at DEGREE within the margin |
+
+With k as half of DEGREE, rounded down, any rule needs at least (k+1)(k+2)/2 points on the triangle, and (k+1)(k+2)(k+3)/6 on the tetrahedron. A table with fewer rows gets that last refusal as soon as it has been read and grouped, which takes about a second for a million rows.
 
 ## Reading the report
 The shape's corners are the origin and the unit vectors. The weights add up to 1, so multiply the sum by the element's area or volume.
@@ -100,7 +106,9 @@ The shape's corners are the origin and the unit vectors. The weights add up to 1
 - A row that was read is refused, and never repaired, if its x, y or z is under the margin, or its 1 - x - y - z is more than 1e-15 under. Working out 1 - x - y - z is only tested.
 - A given rule is either refused, with no report and an exit code other than 0, or the rule that's kept has no more points than the rows that were read.
 - A given rule counts as unchanged only if each of its points has the very numbers of its row, once the weights are scaled. That the removals then start from that rule, and that the report says "passed unchanged" only for such a rule, is only tested.
-- A search that finds no rule exits with 1. One that finds a rule exits with 0 only if the whole report, and nothing else, was written.
+- A table with too few rows for the degree is refused before any of that degree's polynomials is built. Any other that has been read and grouped is checked against them.
+- A search that finds no rule exits with 1. One that finds a rule exits with 0 only if the whole report, and nothing else, was written to standard output.
+- A report that was written is followed by one warning just when two of its rule's points all but coincide, and it's for the first group that has such a point. The warning's words and number are only tested.
 
 The proofs take on trust the numbers that are read from a file, the measured errors and the text of the report. They don't show that the solver ever succeeds, that any given rule is accepted, or that any group is ever removed.
 
@@ -110,6 +118,9 @@ The proofs take on trust the numbers that are read from a file, the measured err
 - That the least useful group is tried first, and that each row of the history has the very group that went, with the right usefulness and `refused`.
 - That the removals go on until the solver finds no smaller rule, and that the solver keeps each coordinate within the margin.
 - That a given file's rows are all read, and read correctly, that they're put in the right groups, and that each refusal has the right line and exit code.
+- That a given table isn't refused, and keeps no needless group, just because a row is at the margin or a group's coordinates differ in their last bits. That's tried on drawn tables whose right answer is known, and on the default `tetrahedron 14` with each group's last coordinate worked out.
+- That a table that's too small is refused within a second, at up to 96,000 rows.
+- That help that can't be written exits with 3, and that a warning that can't be written changes nothing.
 - That given numbers that pass are left alone, that "adjusted by" is right, and that a report reads back the same at its own margin. Rules that were rounded to nine places are solved again and checked in exact arithmetic.
 - That the rule kept is one attempt's own or the given rule's, that ties are settled as NOTES.md says, and that the count of attempts that reached its size is right.
 - That each of an attempt's starting rules is larger than the last.
