@@ -1,7 +1,9 @@
-import arrays
-
 test "each place is in one cluster, with every place that's close to it" (steps: List<[u8; 4]>) {
-  places = steps.map(place => arrays.map(place, step => 0.25 + 0.5e-7 * F64(step % 8)))
+  var places = List.filled(steps.size, [0.25; 4])
+  for index, edit place in places {
+    for corner, step in steps[index] { place[corner] += 0.5e-7 * F64(step % 8) }
+  }
+
   found = of(places, 1.001e-7)
   expect found.flat_map(cluster => copy cluster).sorted()
     == List.filled_by(places.size, index => index)
