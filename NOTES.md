@@ -23,7 +23,7 @@
 - The owner has settled these: the tolerance is 1e-12, the symmetry is the full one, degrees go up to 500, "within 1e-7" doesn't chain, and a point on a face is refused even with `--margin 0`.
 - A group never shrinks to a smaller kind, so one whose points have all but met still counts in full.
 - The margin is the double nearest to M, and a message gives it in the fewest digits that read back the same. Its exponent is written with e or E.
-- The solver keeps each coordinate within the margin and off the faces, so a group near a face doesn't keep another from being removed.
+- The solver keeps each coordinate within the margin and off the faces, so a removal is never refused because a group near a face was pushed past it.
 - No two points of a rule have the same x, y and z, whatever their first barycentric coordinates.
 - A removal that would leave fewer unknowns than equations is refused without being solved, and counts as refused in the history.
 - An attempt parts and loosens groups, as below, only when every other removal was refused, and only if two groups or two of a group's coordinates are within 1e-14 of each other.
