@@ -9,7 +9,7 @@ Build it with `stet build -o tmp/cubature`. Then:
     tmp/cubature tetrahedron 10 --attempts 500 --seed 7
     tmp/cubature triangle 20 | awk '/^Points/ { getline; while (getline && NF) print }'
 
-The last prints just the rows of x, y and weight. `--attempts` is how many starting rules to try (64 by default), and more of them may find a smaller rule. The same arguments always give the same report. The exit code is 0 for a rule, 1 if none was found or the given one was refused, 2 for a bad command line or a file that can't be read, and 3 if the output couldn't be written.
+The last prints just the rows of x, y and weight. The degree is from 0 to 500. `--attempts` is how many starting rules to try (64 by default), and more of them may find a smaller rule. The same arguments always give the same report. The exit code is 0 for a rule, 1 if none was found or the given one was refused, 2 for a bad command line or a file that can't be read, and 3 if the output couldn't be written.
 
 With the defaults, on four cores:
 
@@ -57,7 +57,7 @@ Even with a margin of 0, every point has to be strictly inside. A coordinate of 
 
 **Groups** are listed in the order of their first rows. Barycentric coordinates or weights within 1e-7 count as equal, so nine places are enough, unless two points are that close or rounding takes one under the margin. A table that's exactly symmetric keeps its groups however close its points, so every report reads back at its own degree and margin.
 
-**The search** leaves the numbers as they are if they meet every rule at DEGREE, and otherwise solves the same groups again. That's the history's starting rule, so one of a higher degree is a fair start. A row may be right at the margin, and a group's coordinates may differ in just their last bits, though such a group counts in full and never shrinks to a smaller kind. The solver only looks near the table, so it can miss a solution that's far away. `--attempts` is 0 by default. Any attempts are the ones that the seed gives without `--from`, and the given rule competes with them, as the earliest.
+**The search** leaves the numbers as they are if they meet every rule at DEGREE, and otherwise solves the same groups again. That's the history's starting rule, so one of a higher degree is a fair start. A row may be right at the margin, and a group's coordinates may differ in just their last bits. The solver only looks near the table, so it can miss a solution that's far away. `--attempts` is 0 by default. Any attempts are the ones that the seed gives without `--from`, and the given rule competes with them, as the earliest.
 
 **The report** gains a second line, in one of these forms:
 
@@ -81,7 +81,7 @@ With k as half of DEGREE, rounded down, any rule needs at least (k+1)(k+2)/2 poi
 ## Reading the report
 The shape's corners are the origin and the unit vectors. The weights add up to 1, so multiply the sum by the element's area or volume.
 
-- **Groups.** A group is every order of one set of barycentric coordinates, with one weight for each of its points. Its kind says how the coordinates repeat, so s211 is (a, a, b, c).
+- **Groups.** A group is every order of one set of barycentric coordinates, with one weight for each of its points. Its kind says how the coordinates repeat, so s211 is (a, a, b, c). A group never shrinks to a smaller kind, so one whose points have all but met still counts in full.
 - **Points.** The same rule, a point to a row, in digits that read back as exactly the numbers that were checked.
 - **Errors.** Both have to be at most 1e-12. `monomial` is the largest relative error among the barycentric monomials of that degree, which include every x^a y^b z^c. `orthonormal` is the largest error on any polynomial up to that degree whose mean square is 1. It's needed because at a high degree monomials can all pass when a sum of them doesn't. Both are measured in double precision, so they can be off by about 1e-15, and 0 doesn't mean exact.
 - **Removals.** Each row has the group that went, its usefulness, how many less useful groups were refused first, and the points left and largest error afterward. Usefulness is the group's leverage in the equations, which runs from 0 (others can stand in for it) to 1 (none can), divided by its number of points.
