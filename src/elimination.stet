@@ -1,9 +1,9 @@
 // Removes groups from a rule one at a time, and keeps the history.
 import ./acceptance { Margin, Rule, Standard }
 import ./loosening
+import ./repair
 import ./shapes { Group, Kind }
 import ./solver
-import ./spacing
 import ./symmetric { Symmetric }
 
 // A group that might be removed. Its usefulness is its leverage for each point that it costs.
@@ -91,9 +91,7 @@ fn without(
     return standard.accept(solved) catch _ { none }
   }
 
-  standard.accept(spacing.separated(solved)) catch _ {
-    loosening.solve_loosened(standard, basis, rest)
-  }
+  repair.rule_from(standard, basis, rest, solved)
 }
 
 // Removes the least useful group that the rule can do without. Returns false if there's none.
@@ -140,8 +138,8 @@ fn Elimination.remove_one(
 // A report has to read back as it is, and the search leaves groups pressed against the margin. So a
 // table that could be a report gets no more than the search gave it, until it has changed.
 fn deserves_more(standard: Standard, given: [Group], groups: [Group]) -> Bool {
-  loosening.are_pinned(standard, groups)
-    or (groups != given and given.any(group => loosening.may_be_stuck(standard, group)))
+  repair.are_degenerate(standard, groups)
+    or (groups != given and loosening.have_stuck_value(standard, given))
 }
 
 // Removes groups until every removal is refused. `given` has the groups of the table that the

@@ -1,11 +1,10 @@
 // Makes a starting rule of a table that the user gave.
 import ./acceptance { Rule, Standard }
 import ./grouping { Table }
-import ./loosening
 import ./refusal { Refusal }
+import ./repair
 import ./shapes { Point }
 import ./solver
-import ./spacing
 import ./symmetric { Symmetric }
 
 // `adjustment` is the largest change to any row's numbers, or none if they passed unchanged.
@@ -68,10 +67,7 @@ pub fn start(standard: Standard, basis: Symmetric, table: Table) -> Start {
   if unchanged(standard, table) is some(rule) { return Start { rule, adjustment: none } }
 
   solved = solver.polish(basis, table.groups, standard.margin)
-  rule = standard.accept(spacing.separated(solved)) catch _ {
-    loosening.solve_loosened(standard, basis, table.groups)
-      else fail Refusal.unsolved(standard.degree)
-  }
-
+  rule = repair.rule_from(standard, basis, table.groups, solved)
+    else fail Refusal.unsolved(standard.degree)
   Start { rule, adjustment: largest_change(table, rule) }
 }

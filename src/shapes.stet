@@ -137,6 +137,12 @@ pub fn Group.points(self) -> List<Point> {
 
 pub fn Group.total_weight(self) -> F64 { F64(@kind.size) * @weight }
 
+// True if this one of the values is within `gap` of an earlier one, which puts the group all but on
+// a mirror.
+pub fn Group.has_twin(self, at: Size, gap: F64) -> Bool {
+  @values[..at].any(earlier => earlier.is_near(@values[at], gap))
+}
+
 // Scales the values so that each point's coordinates add up to 1.
 pub fn Group.normalize(edit self) {
   total = @coordinates().sum()
