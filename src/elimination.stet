@@ -6,6 +6,12 @@ import ./shapes { Group, Kind }
 import ./solver
 import ./symmetric { Symmetric }
 
+// Where a starting rule came from. A given one has its table's groups, before any solving.
+pub type Origin = attempt | given(List<Group>)
+
+// Whether the groups that a removal leaves are just solved, or also repaired if they need it.
+type Effort = plain | repairing
+
 // A group that might be removed. Its usefulness is its leverage for each point that it costs.
 data Candidate { index: Size, usefulness: F64 }
 
@@ -54,15 +60,28 @@ fn ranked(basis: Symmetric, groups: [Group], margin: Margin) -> List<Candidate> 
   candidates
 }
 
-// Returns what's left without one group, if that can be solved to the standard. To try harder is
-// to part any points that meet, and to loosen any groups that are stuck.
-fn without(
-  standard: Standard,
-  basis: Symmetric,
-  rule: Rule,
-  index: Size,
-  tries_harder: Bool = false,
-) -> Rule? {
+// Returns the efforts to make for the next removal from these groups. Each is made on every group
+// before the next is made on any.
+fn efforts(standard: Standard, origin: Origin, groups: [Group]) -> List<Effort> {
+  is_degenerate = repair.are_degenerate(standard, groups)
+  match origin {
+    // An attempt repairs only as a last resort, so that never costs it a point.
+    :attempt => if is_degenerate { [:plain, :repairing] } else { [:plain] }
+
+    // A table that's still unchanged could be a report, which has to read back as it is. So the
+    // values that the search left stuck at the margin are no reason to repair it.
+    :given(typed) if typed == groups => if is_degenerate { [:repairing] } else { [:plain] }
+
+    // Once it has changed, a value that it had stuck is reason enough.
+    :given(typed) => {
+      was_stuck = loosening.have_stuck_value(standard, typed)
+      if is_degenerate or was_stuck { [:repairing] } else { [:plain] }
+    }
+  }
+}
+
+// Returns what's left without one group, if that can be solved to the standard.
+fn without(standard: Standard, basis: Symmetric, rule: Rule, index: Size, effort: Effort) -> Rule? {
   require index < rule.groups.size
 
   claim if result is some(smaller) {
@@ -87,20 +106,14 @@ fn without(
   // unknowns than equations, only a coincidence would give a solution.
   if rest.sum(group => group.kind.value_count) < basis.size() { return none }
   solved = solver.solve(basis, rest, standard.margin)
-  if not tries_harder {
-    return standard.accept(solved) catch _ { none }
+  match effort {
+    :plain => standard.accept(solved) catch _ { none }
+    :repairing => repair.rule_from(standard, basis, rest, solved)
   }
-
-  repair.rule_from(standard, basis, rest, solved)
 }
 
 // Removes the least useful group that the rule can do without. Returns false if there's none.
-fn Elimination.remove_one(
-  edit self,
-  standard: Standard,
-  basis: Symmetric,
-  tries_harder: Bool,
-) -> Bool {
+fn Elimination.remove_one(edit self, standard: Standard, basis: Symmetric, origin: Origin) -> Bool {
   proved require standard.shape == @start.shape and standard.degree == @start.degree
   proved require standard.margin == @start.margin
 
@@ -118,38 +131,28 @@ fn Elimination.remove_one(
       and any group in (old @rule).groups { identical(group, row.group) }
   }
 
-  for refused, candidate in ranked(basis, @rule.groups, standard.margin) {
-    smaller = without(standard, basis, @rule, candidate.index, tries_harder) else continue
-    @removals.push(Removal {
-      group: @rule.groups[candidate.index],
-      usefulness: candidate.usefulness,
-      refused,
-      points_left: smaller.points.size,
-      error: smaller.error(),
-    })
+  candidates = ranked(basis, @rule.groups, standard.margin)
+  for effort in efforts(standard, origin, @rule.groups) {
+    for refused, candidate in candidates {
+      smaller = without(standard, basis, @rule, candidate.index, effort) else continue
+      @removals.push(Removal {
+        group: @rule.groups[candidate.index],
+        usefulness: candidate.usefulness,
+        refused,
+        points_left: smaller.points.size,
+        error: smaller.error(),
+      })
 
-    @rule = smaller
-    return true
+      @rule = smaller
+      return true
+    }
   }
 
   false
 }
 
-// A report has to read back as it is, and the search leaves groups pressed against the margin. So a
-// table that could be a report gets no more than the search gave it, until it has changed.
-fn deserves_more(standard: Standard, given: [Group], groups: [Group]) -> Bool {
-  repair.are_degenerate(standard, groups)
-    or (groups != given and loosening.have_stuck_value(standard, given))
-}
-
-// Removes groups until every removal is refused. `given` has the groups of the table that the
-// starting rule was made from, if there was one.
-pub fn eliminate(
-  standard: Standard,
-  basis: Symmetric,
-  start: Rule,
-  given: [Group] = [],
-) -> Elimination {
+// Removes groups until every removal is refused.
+pub fn eliminate(standard: Standard, basis: Symmetric, start: Rule, origin: Origin) -> Elimination {
   proved require standard.shape == start.shape and standard.degree == start.degree
   proved require standard.margin == start.margin
 
@@ -159,14 +162,6 @@ pub fn eliminate(
   loop {
     decreases elimination.rule.groups.size
 
-    // An attempt only tries harder as a last resort, so that never costs it a point.
-    is_deserved = deserves_more(standard, given, elimination.rule.groups)
-    if is_deserved
-        and given.is_empty()
-        and elimination.remove_one(standard, basis, tries_harder: false) {
-      continue
-    }
-
-    if not elimination.remove_one(standard, basis, tries_harder: is_deserved) { return elimination }
+    if not elimination.remove_one(standard, basis, origin) { return elimination }
   }
 }

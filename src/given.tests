@@ -139,6 +139,6 @@ test "no group is kept for the sake of another's last bits" (shape: Shape, seed:
   contents = blurred(shape, groups, 1.0, edit rng)
   given = Table(shape, reading.rows_in(shape, contents)).groups
   start = start_from(shape, 1, contents).rule
-  done = elimination.eliminate(Standard(shape, 1), Symmetric(shape, 1), start, given)
+  done = elimination.eliminate(Standard(shape, 1), Symmetric(shape, 1), start, :given(given))
   expect done.rule.groups.size == 1
 }

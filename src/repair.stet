@@ -1,5 +1,8 @@
 // Groups that have a solution can still be refused, if solving rounds two points to one place or
 // can't move a stuck value. To repair them is to part those points, and to loosen those values.
+//
+// A given table that has to be solved always gets repairs. `elimination.efforts` says when a
+// removal does.
 import ./acceptance { Rule, Standard }
 import ./loosening
 import ./region { Region }

@@ -49,13 +49,14 @@ fn attempt(standard: Standard, basis: Symmetric, seed: Int, number: Int) -> Elim
   claim if result is none { starting.generous_rule returned none }
 
   var rng = random.stream(seed, number)
-  elimination.eliminate(standard, basis, try starting.generous_rule(standard, basis, edit rng))
+  start = try starting.generous_rule(standard, basis, edit rng)
+  elimination.eliminate(standard, basis, start, :attempt)
 }
 
 // Returns the outcome of the given rule alone, before any attempt.
 fn from_table(standard: Standard, basis: Symmetric, table: Table) -> Outcome {
   given.Start { rule, adjustment } = given.start(standard, basis, table)
-  best = elimination.eliminate(standard, basis, rule, table.groups)
+  best = elimination.eliminate(standard, basis, rule, :given(table.groups))
   own = GivenResult { points: table.rows.size, adjustment, ended_with: best.rule.points.size }
   Outcome { best, sizes: [], given: own }
 }
