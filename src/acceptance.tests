@@ -1,11 +1,8 @@
+import ./helpers { on_medians }
 import ./published
 
 fn centroid(weight: F64) -> Group {
   Group { kind: :s3, values: [1.0 / 3.0, 0.0, 0.0, 0.0], weight }
-}
-
-fn on_medians(a: F64, weight: F64) -> Group {
-  Group { kind: :s21, values: [a, 1.0 - 2.0 * a, 0.0, 0.0], weight }
 }
 
 test "a published rule is accepted at its degree, and not at the next" {

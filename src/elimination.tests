@@ -1,4 +1,5 @@
 import random
+import ./helpers { on_medians }
 import ./orthonormal { Orthonormal }
 import ./published
 import ./shapes { Shape }
@@ -83,10 +84,7 @@ test "the removals end only when no smaller rule solves" (seed: u8) {
 }
 
 // Returns a rule of degree 1, whose smallest coordinate is this far inside a margin of 0.05.
-fn inside_by(gap: F64) -> List<Group> {
-  near = 0.05 + gap
-  [Group { kind: :s21, values: [near, 1.0 - 2.0 * near, 0.0, 0.0], weight: 1.0 / 3.0 }]
-}
+fn inside_by(gap: F64) -> List<Group> { [on_medians(0.05 + gap, 1.0 / 3.0)] }
 
 test "whether a removal gets repairs depends on where the rule came from" {
   standard = Standard(:triangle, 1, 0.05)

@@ -1,5 +1,6 @@
 import random
 import ./elimination
+import ./helpers { exact_places, inexact_groups, typed, typed_exactly }
 import ./published
 import ./reading
 import ./shapes { Degree, Shape }
@@ -19,7 +20,7 @@ fn numbers_of(shape: Shape, point: Point) -> List<F64> { point.position(shape) +
 test "numbers that pass aren't changed, at their own degree or a lower one" {
   shape = each(Shape.all)
   groups = published.of_degree_5(shape)
-  begun = start_from(shape, each(5, 2), published.typed(shape, shapes.points_of(groups), 30))
+  begun = start_from(shape, each(5, 2), typed_exactly(shape, shapes.points_of(groups)))
   expect begun.adjustment is none and begun.rule.groups == groups
 }
 
@@ -31,7 +32,7 @@ test "a rounded rule gets its digits back, and the adjustment is the largest cha
   rng.shuffle(edit points)
   scale = each(1.0, 1.0005, 1.0 / F64(shape.per_cube))
   scaled = points.map(point => Point { ..point, weight: scale * point.weight })
-  contents = published.typed(shape, scaled, each(8, 9, 11))
+  contents = typed(shape, scaled, each(8, 9, 11))
   begun = start_from(shape, 5, contents)
   expect begun.rule.points.size == points.size
 
@@ -66,7 +67,7 @@ test "a group that's just at the margin passes, or is solved inside it" {
 test "a rounded rule is solved again, though its only solution is all but at the margin" {
   // The smallest coordinate is 0.05971587178976982.
   (places, margin) = each((10, 0.0597158717), (13, 0.0597158717897), (14, 0.05971587178976))
-  contents = published.typed(:triangle, shapes.points_of(published.radon()), places)
+  contents = typed(:triangle, shapes.points_of(published.radon()), places)
   begun = start_from(:triangle, 5, contents, margin)
   expect begun.adjustment is some(moved) and moved < 1e-10 and begun.rule.clearance() >= margin
 }
@@ -85,7 +86,7 @@ test "a graded rule that's solved again isn't pushed out to the default margin" 
 }
 
 test "groups that can't reach the degree are refused" {
-  contents = published.typed(:triangle, shapes.points_of(published.radon()), each(9, 30))
+  contents = typed(:triangle, shapes.points_of(published.radon()), each(9, exact_places))
   expect start_from(:triangle, 6, contents) fails Refusal.unsolved(6)
 }
 
@@ -111,7 +112,7 @@ fn blurred(shape: Shape, groups: [shapes.Group], weight_factor: F64, edit rng: r
     points.append(added.map(point => Point { ..point, weight }))
   }
 
-  published.typed(shape, points, 30)
+  typed_exactly(shape, points)
 }
 
 test "a table that's right but for its last bits and its weights' sum is only adjusted by that" (
@@ -127,7 +128,7 @@ test "a table that's right but for its last bits and its weights' sum is only ad
 // Any one group is a rule of degree 1.
 test "no group is kept for the sake of another's last bits" (shape: Shape, seed: u16) {
   var rng = random.new(seed)
-  var groups = published.inexact(shape, edit rng)
+  var groups = inexact_groups(shape, edit rng)
   for edit group in groups { group.weight = 1.0 / F64(groups.size * group.kind.size) }
   if each(false, true) {  // These are all near the corners.
     for edit group in groups {

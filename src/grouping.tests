@@ -1,5 +1,5 @@
 import random
-import ./published
+import ./helpers { typed, typed_exactly }
 
 fn table_of(shape: Shape, contents: Str) -> Table { Table(shape, reading.rows_in(shape, contents)) }
 
@@ -26,7 +26,7 @@ test "rounded rows in any order become one point each, in groups as they first a
   seed: u8,
 ) {
   points = shuffled_points(spread_out(shape), seed)
-  given = table_of(shape, published.typed(shape, points, places: 9))
+  given = table_of(shape, typed(shape, points, places: 9))
 
   var kinds = List<shapes.Kind>()
   for point in points { kinds.push_unique(Group.through(shape, point).kind) }
@@ -69,7 +69,7 @@ test "a point that's missing, repeated, moved or of another weight is refused, i
 
   total = points.sum(point => point.weight)
   for edit point in points { point.weight /= total }
-  _ = table_of(shape, published.typed(shape, points, places: each(9, 25))) catch refused {
+  _ = table_of(shape, typed(shape, points, places: each(9, 25))) catch refused {
     expect refused is :not_symmetric(line, flaw) and flaw == expected and kinds[line - 1] == kind
     return
   }
@@ -109,9 +109,6 @@ test "a group that's given twice is repeated, whatever its weights" {
     rows.replace("W", first) + rows.replace("W", second),
   ) fails :not_symmetric(4, :repeated)
 }
-
-// Enough places that each number reads back as itself.
-fn typed_exactly(shape: Shape, points: [Point]) -> Text { published.typed(shape, points, 30) }
 
 // A group within a few steps of the centroid. With so few values, groups often share some.
 data Crowded { kind: u8, steps: [u8; 4] }

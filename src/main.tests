@@ -2,6 +2,7 @@
 import printf
 import random
 import server/scenarios { CommandResult, run_command, start_command, write_file }
+import ./helpers { factorial, typed_exactly }
 import ./published
 
 fn with_tool(scene: fn()) { scenarios.run(main, autostart: false, scene) }
@@ -14,10 +15,6 @@ fn rows_under(title: Str, printed: Str) -> List<List<Str>> {
 }
 
 fn number(cell: Str) -> F64 { cell.to_float() else panic("that's not a number") }
-
-fn factorial(n: Int) -> F64 {
-  if n == 0 { 1.0 } else { F64(n) * factorial(n - 1) }
-}
 
 type SmallDegree = Int where 0 <= it <= 5
 
@@ -915,7 +912,7 @@ test "a group whose coordinates differ in their last bits can move them apart" w
       weight: 0.15482818383405358,
     },
   ]
-  rows = published.typed(:tetrahedron, shapes.points_of(groups), 30)
+  rows = typed_exactly(:tetrahedron, shapes.points_of(groups))
   with_tool(() => {
     expect run_command("tetrahedron 3 --from -", input: rows).stdout.lines()[1]
       == "Given rule: 16 points, passed unchanged, ended with 12."
@@ -1103,7 +1100,7 @@ test "the warning names the first group that has a printed point too close to an
     groups[at] = shapes.Group { ..moved, weight: total / F64(moved.kind.size) }
   }
 
-  rows = published.typed(shape, shapes.points_of(groups), 30)
+  rows = typed_exactly(shape, shapes.points_of(groups))
   with_tool(() => {
     ran = run_command("{shape.name} {each(1, 5)} --from -", input: rows)
     expect ran.exit_code == 0 and ran.stderr == warning_for(ran.stdout)

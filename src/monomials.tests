@@ -1,4 +1,5 @@
 import random
+import ./helpers { factorial, inexact_groups }
 import ./published
 
 test "exact means match integrals done by hand" {
@@ -39,10 +40,6 @@ test "a published rule is exact up to its degree, and no further" {
   expect errors[6] > 1e-3
 }
 
-fn factorial(n: Int) -> F64 {
-  if n == 0 { 1.0 } else { F64(n) * factorial(n - 1) }
-}
-
 // Tries every monomial of the degree, whatever the order of its exponents.
 fn plain_error(shape: Shape, degree: Int, points: [Point]) -> F64 {
   var worst = 0.0
@@ -70,7 +67,7 @@ fn plain_error(shape: Shape, degree: Int, points: [Point]) -> F64 {
 test "the errors of any symmetric rule are the worst of all the monomials" (seed: u8) {
   shape = each(Shape.all)
   var rng = random.new(seed)
-  points = shapes.points_of(published.inexact(shape, edit rng))
+  points = shapes.points_of(inexact_groups(shape, edit rng))
   for degree, error in Monomials(shape, 9).errors(points) {
     expect error.is_near(plain_error(shape, degree, points), 1e-12 * (1.0 + error))
   }

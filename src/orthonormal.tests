@@ -1,5 +1,6 @@
 import math
 import random
+import ./helpers { inexact_groups }
 import ./matrix { Cholesky, Matrix }
 import ./published
 
@@ -141,7 +142,7 @@ fn plain_error(shape: Shape, degree: Int, points: [Point]) -> F64 {
 test "the errors of any symmetric rule are the worst of all the polynomials" (seed: u8) {
   (shape, top) = each((Shape.triangle, 5), (Shape.tetrahedron, 4))
   var rng = random.new(seed)
-  points = shapes.points_of(published.inexact(shape, edit rng))
+  points = shapes.points_of(inexact_groups(shape, edit rng))
   for degree, error in Orthonormal(shape, top).errors(points) {
     expect error.is_near(plain_error(shape, degree, points), 1e-7 * (1.0 + error))
   }

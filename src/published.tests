@@ -1,8 +1,5 @@
-// Rules for the other tests to use: two classical ones of degree 5 as a reference, and poor ones.
-import printf
-import random
-import ./shapes { Group, Point, Shape }
-import ./symmetric
+// Two classical rules of degree 5, for the other tests to use as a reference.
+import ./shapes { Group, Shape }
 
 // Radon's 7 points on the triangle.
 pub fn radon() -> List<Group> {
@@ -34,22 +31,4 @@ pub fn of_degree_5(shape: Shape) -> List<Group> {
     :triangle => radon()
     :tetrahedron => walkington()
   }
-}
-
-// Returns a group of each kind, at a random place and with a random weight.
-pub fn inexact(shape: Shape, edit rng: random.Rng) -> List<Group> {
-  shape.kinds().map(kind => {
-    place = symmetric.random_group(kind, edit rng)
-    Group { ..place, weight: 0.5 * rng.float() / F64(kind.size) }
-  })
-}
-
-// Returns the points as a paper would print them, a row to a line.
-pub fn typed(shape: Shape, points: [Point], places: Size) -> Text {
-  points
-    .map(point => {
-      numbers = point.position(shape) + [point.weight]
-      numbers.map(number => printf.format_double(number, 'f', places)).join(" ")
-    })
-    .join("\n")
 }

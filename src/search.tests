@@ -1,13 +1,10 @@
 import random
+import ./helpers { on_medians, typed_exactly }
 import ./published
 import ./reading
 
 fn outcome_of(request: Request, batch_size: BatchSize = 4) -> Outcome {
   run(request, none, batch_size) else panic("no rule was found")
-}
-
-fn on_medians(a: F64, weight: F64) -> shapes.Group {
-  shapes.Group { kind: :s21, values: [a, 1.0 - 2.0 * a, 0.0, 0.0], weight }
 }
 
 // The sizes are those of Witherden and Vincent (2015).
@@ -68,7 +65,7 @@ test "a group near the boundary doesn't keep the others from going" {
 }
 
 fn outcome_from(request: Request, groups: [shapes.Group]) -> Outcome {
-  contents = published.typed(request.shape, shapes.points_of(groups), 30)
+  contents = typed_exactly(request.shape, shapes.points_of(groups))
   table = Table(request.shape, reading.rows_in(request.shape, contents, request.margin))
   run(request, table, batch_size: 2) else panic("a given rule always leaves one")
 }

@@ -1,5 +1,6 @@
 import random
 import ./acceptance { Standard }
+import ./helpers { inexact_groups }
 import ./published
 import ./shapes { Shape }
 
@@ -63,7 +64,7 @@ test "the solver keeps every group inside the margin, even if it finds no soluti
   seed: u8,
 ) {
   var rng = random.new(seed)
-  var groups = published.inexact(shape, edit rng) + published.inexact(shape, edit rng)
+  var groups = inexact_groups(shape, edit rng) + inexact_groups(shape, edit rng)
 
   // One group starts close to a face, an edge or a corner.
   edit near = groups[rng.below(groups.size)]
@@ -83,7 +84,7 @@ test "the solver keeps every group inside a chosen margin, and off the faces" (
 ) {
   margin = each(0.0, 1e-20, 1e-12, 2e-9, 0.005, 0.2)
   var rng = random.new(seed)
-  var groups = published.inexact(shape, edit rng) + published.inexact(shape, edit rng)
+  var groups = inexact_groups(shape, edit rng) + inexact_groups(shape, edit rng)
   for edit group in groups { group = Region(margin).outer(group) }
 
   // One group starts just at the margin.

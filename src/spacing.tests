@@ -1,11 +1,11 @@
 import random
 import ./acceptance { Standard }
-import ./published
+import ./helpers { inexact_groups }
 import ./shapes { Shape }
 
 test "groups that repeat no point aren't changed" (shape: Shape, seed: u8) {
   var rng = random.new(seed)
-  groups = published.inexact(shape, edit rng)
+  groups = inexact_groups(shape, edit rng)
   expect separated(groups) == groups
 }
 
