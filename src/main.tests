@@ -360,85 +360,25 @@ test "a removal from a given rule doesn't stand if it would break the margin" wi
 
 // These are the cases that came with the ticket for --from.
 
-fn expect_report(arguments: Str, expected: Str, input: Str = "") {
-  expect run_command(arguments, input: input) == CommandResult { exit_code: 0, stdout: expected }
+const saved_reports = embed "end_to_end/reports/"
+
+// Returns the text of reports/NAME.txt.
+fn saved_report(name: Str) -> Text {
+  (_, contents) = saved_reports.first_where(((file, _)) => file == "{name}.txt")
+    else panic("there's no such report")
+  contents.utf8_lossy()
+}
+
+// Expects the saved report of this name to the byte, and no warning.
+fn expect_report(arguments: Str, name: Str, input: Str = "") {
+  expect run_command(arguments, input: input)
+    == CommandResult { exit_code: 0, stdout: saved_report(name) }
 }
 
 test "a report that's given back wins the tie with the attempts that found it" with scenarios {
-  tables = """
-    Largest error 1.3e-15. Smallest barycentric coordinate 5.3e-02.
-
-    Groups (each has every order of its barycentric coordinates)
-    group  kind  points                  weight                      b0                      b1                      b2
-        1   s21       3  5.0844906370206853e-02  6.3089014491502268e-02  6.3089014491502268e-02  8.7382197101699555e-01
-        2   s21       3  1.1678627572637935e-01  2.4928674517091048e-01  2.4928674517091048e-01  5.0142650965817903e-01
-        3  s111       6  8.2851075618373585e-02  5.3145049844816973e-02  6.3650249912139867e-01  3.1035245103378445e-01
-
-    Points (the weights add up to 1)
-                         x                       y                  weight
-    6.3089014491502268e-02  8.7382197101699555e-01  5.0844906370206853e-02
-    8.7382197101699555e-01  6.3089014491502268e-02  5.0844906370206853e-02
-    6.3089014491502268e-02  6.3089014491502268e-02  5.0844906370206853e-02
-    2.4928674517091048e-01  5.0142650965817903e-01  1.1678627572637935e-01
-    5.0142650965817903e-01  2.4928674517091048e-01  1.1678627572637935e-01
-    2.4928674517091048e-01  2.4928674517091048e-01  1.1678627572637935e-01
-    6.3650249912139867e-01  3.1035245103378445e-01  8.2851075618373585e-02
-    3.1035245103378445e-01  6.3650249912139867e-01  8.2851075618373585e-02
-    5.3145049844816973e-02  3.1035245103378445e-01  8.2851075618373585e-02
-    3.1035245103378445e-01  5.3145049844816973e-02  8.2851075618373585e-02
-    5.3145049844816973e-02  6.3650249912139867e-01  8.2851075618373585e-02
-    6.3650249912139867e-01  5.3145049844816973e-02  8.2851075618373585e-02
-
-    Errors (each has to be at most 1.0e-12)
-    degree  monomial  orthonormal
-         0   0.0e+00      0.0e+00
-         1   3.3e-16      8.3e-17
-         2   1.7e-16      1.1e-16
-         3   6.2e-16      1.7e-16
-         4   6.2e-16      3.4e-16
-         5   5.5e-16      8.0e-16
-         6   8.2e-16      1.3e-15
-
-
-    """
-  history = """
-    Removals (starting from 64 points in 17 groups)
-    step  kind  points   weight  usefulness  refused  left    error
-       1  s111       6  3.7e-03     2.3e-02        0    58  1.6e-15
-       2   s21       3  7.5e-04     3.1e-02        0    55  1.6e-15
-       3  s111       6  6.1e-03     3.6e-02        0    49  1.4e-15
-       4  s111       6  2.6e-02     4.0e-02        0    43  1.9e-15
-       5  s111       6  1.6e-02     5.1e-02        0    37  2.3e-15
-       6   s21       3  5.5e-03     6.0e-02        0    34  2.0e-15
-       7   s21       3  4.4e-03     7.1e-02        0    31  2.5e-15
-       8   s21       3  3.1e-02     7.2e-02        0    28  2.3e-15
-       9   s21       3  1.6e-02     9.2e-02        0    25  1.8e-15
-      10   s21       3  3.4e-02     1.0e-01        0    22  1.8e-15
-      11   s21       3  3.5e-02     1.2e-01        1    19  2.0e-15
-      12   s21       3  2.2e-02     1.7e-01        1    16  2.4e-15
-      13   s21       3  6.4e-02     1.8e-01        1    13  8.8e-16
-      14    s3       1  5.2e-02     2.7e-01        2    12  1.3e-15
-
-    """
-  summary = """
-    triangle, degree 6: 12 points in 3 groups
-    Given rule: 12 points, passed unchanged, ended with 12.
-    Reached by 31 of 64 attempts, with seed 1.
-
-    """
-  no_history = """
-    Removals (starting from 12 points in 3 groups)
-    step  kind  points  weight  usefulness  refused  left  error
-
-    """
-  old_summary = """
-    triangle, degree 6: 12 points in 3 groups
-    Reached by 31 of 64 attempts, with seed 1.
-
-    """
   with_tool(() => {
-    write_file("best.txt", old_summary + tables + history)
-    expect_report("triangle 6 --from best.txt --attempts 64", summary + tables + no_history)
+    write_file("best.txt", saved_report("triangle_6"))
+    expect_report("triangle 6 --from best.txt --attempts 64", "triangle_6_given_back")
   })
 }
 
@@ -448,32 +388,7 @@ test "a Fortran table on standard input, weighted by area, passes unchanged" wit
     + "\r\n"
     + "6.6666666666666663d-01,1.6666666666666666D-01,1.6666666666666666D-01  # near (1, 0)\r\n"
     + "  1.6666666666666666D-01\t6.6666666666666663d-01\t0.16666666666666666"
-  expected = """
-    triangle, degree 2: 3 points in 1 group
-    Given rule: 3 points, passed unchanged, ended with 3.
-    Largest error 1.9e-16. Smallest barycentric coordinate 1.7e-01.
-
-    Groups (each has every order of its barycentric coordinates)
-    group  kind  points                  weight                      b0                      b1                      b2
-        1   s21       3  3.3333333333333331e-01  1.6666666666666666e-01  1.6666666666666666e-01  6.6666666666666663e-01
-
-    Points (the weights add up to 1)
-                         x                       y                  weight
-    1.6666666666666666e-01  6.6666666666666663e-01  3.3333333333333331e-01
-    6.6666666666666663e-01  1.6666666666666666e-01  3.3333333333333331e-01
-    1.6666666666666666e-01  1.6666666666666666e-01  3.3333333333333331e-01
-
-    Errors (each has to be at most 1.0e-12)
-    degree  monomial  orthonormal
-         0   0.0e+00      0.0e+00
-         1   0.0e+00      0.0e+00
-         2   0.0e+00      1.9e-16
-
-    Removals (starting from 3 points in 1 group)
-    step  kind  points  weight  usefulness  refused  left  error
-
-    """
-  with_tool(() => expect_report("triangle 2 --from -", expected, input))
+  with_tool(() => expect_report("triangle 2 --from -", "triangle_2_unchanged", input))
 }
 
 test "a given rule loses the groups that it doesn't need" with scenarios {
@@ -485,32 +400,9 @@ test "a given rule loses the groups that it doesn't need" with scenarios {
     0.125 0.125 0.125 0.125
 
     """
-  expected = """
-    tetrahedron, degree 1: 1 point in 1 group
-    Given rule: 5 points, passed unchanged, ended with 1.
-    Largest error 2.2e-16. Smallest barycentric coordinate 2.5e-01.
-
-    Groups (each has every order of its barycentric coordinates)
-    group  kind  points                  weight                      b0                      b1                      b2                      b3
-        1    s4       1  9.9999999999999978e-01  2.5000000000000000e-01  2.5000000000000000e-01  2.5000000000000000e-01  2.5000000000000000e-01
-
-    Points (the weights add up to 1)
-                         x                       y                       z                  weight
-    2.5000000000000000e-01  2.5000000000000000e-01  2.5000000000000000e-01  9.9999999999999978e-01
-
-    Errors (each has to be at most 1.0e-12)
-    degree  monomial  orthonormal
-         0   2.2e-16      0.0e+00
-         1   2.2e-16      0.0e+00
-
-    Removals (starting from 5 points in 2 groups)
-    step  kind  points   weight  usefulness  refused  left    error
-       1   s31       4  1.2e-01     1.2e-01        0     1  2.2e-16
-
-    """
   with_tool(() => {
     write_file("five.txt", rows)
-    expect_report("tetrahedron 1 --from five.txt", expected)
+    expect_report("tetrahedron 1 --from five.txt", "tetrahedron_1_shrunk")
   })
 }
 
@@ -524,42 +416,9 @@ test "an attempt beats a given rule that can't shrink" with scenarios {
     0.109039009072877 0.231933368553031 0.16666666666666666
 
     """
-  expected = """
-    triangle, degree 2: 3 points in 1 group
-    Given rule: 6 points, passed unchanged, ended with 6.
-    Reached by 63 of 64 attempts, with seed 1.
-    Largest error 4.4e-16. Smallest barycentric coordinate 1.7e-01.
-
-    Groups (each has every order of its barycentric coordinates)
-    group  kind  points                  weight                      b0                      b1                      b2
-        1   s21       3  3.3333333333333331e-01  1.6666666666666669e-01  1.6666666666666669e-01  6.6666666666666674e-01
-
-    Points (the weights add up to 1)
-                         x                       y                  weight
-    1.6666666666666669e-01  6.6666666666666674e-01  3.3333333333333331e-01
-    6.6666666666666674e-01  1.6666666666666669e-01  3.3333333333333331e-01
-    1.6666666666666669e-01  1.6666666666666669e-01  3.3333333333333331e-01
-
-    Errors (each has to be at most 1.0e-12)
-    degree  monomial  orthonormal
-         0   0.0e+00      0.0e+00
-         1   1.7e-16      1.1e-16
-         2   1.7e-16      4.4e-16
-
-    Removals (starting from 28 points in 8 groups)
-    step  kind  points   weight  usefulness  refused  left    error
-       1  s111       6  1.1e-02     1.7e-02        0    22  5.9e-16
-       2   s21       3  5.8e-03     2.7e-02        0    19  4.5e-16
-       3   s21       3  1.4e-02     3.9e-02        0    16  3.5e-16
-       4  s111       6  4.3e-02     4.3e-02        0    10  5.2e-16
-       5   s21       3  7.0e-02     7.7e-02        0     7  3.0e-16
-       6   s21       3  1.4e-01     1.4e-01        0     4  1.7e-16
-       7    s3       1  2.7e-01     3.5e-01        1     3  4.4e-16
-
-    """
   with_tool(() => {
     write_file("six.txt", rows)
-    expect_report("triangle 2 --from six.txt --attempts 64", expected)
+    expect_report("triangle 2 --from six.txt --attempts 64", "triangle_2_beaten")
   })
 }
 
@@ -620,51 +479,7 @@ test "a short row is refused" with scenarios {
 // These are the cases that came with the ticket for --margin.
 
 test "the default margin, written out, gives the report that it always did" with scenarios {
-  expected = """
-    triangle, degree 5: 7 points in 3 groups
-    Reached by 64 of 64 attempts, with seed 1.
-    Largest error 6.0e-16. Smallest barycentric coordinate 6.0e-02.
-
-    Groups (each has every order of its barycentric coordinates)
-    group  kind  points                  weight                      b0                      b1                      b2
-        1    s3       1  2.2499999999999992e-01  3.3333333333333337e-01  3.3333333333333337e-01  3.3333333333333337e-01
-        2   s21       3  1.3239415278850611e-01  4.7014206410511511e-01  4.7014206410511511e-01  5.9715871789769844e-02
-        3   s21       3  1.2593918054482720e-01  1.0128650732345633e-01  1.0128650732345633e-01  7.9742698535308731e-01
-
-    Points (the weights add up to 1)
-                         x                       y                  weight
-    3.3333333333333337e-01  3.3333333333333337e-01  2.2499999999999992e-01
-    4.7014206410511511e-01  5.9715871789769844e-02  1.3239415278850611e-01
-    5.9715871789769844e-02  4.7014206410511511e-01  1.3239415278850611e-01
-    4.7014206410511511e-01  4.7014206410511511e-01  1.3239415278850611e-01
-    1.0128650732345633e-01  7.9742698535308731e-01  1.2593918054482720e-01
-    7.9742698535308731e-01  1.0128650732345633e-01  1.2593918054482720e-01
-    1.0128650732345633e-01  1.0128650732345633e-01  1.2593918054482720e-01
-
-    Errors (each has to be at most 1.0e-12)
-    degree  monomial  orthonormal
-         0   1.1e-16      1.1e-16
-         1   1.7e-16      1.4e-16
-         2   1.7e-16      3.1e-16
-         3   2.8e-16      4.4e-16
-         4   4.7e-16      5.8e-16
-         5   3.6e-16      6.0e-16
-
-    Removals (starting from 46 points in 13 groups)
-    step  kind  points   weight  usefulness  refused  left    error
-       1  s111       6  5.5e-03     2.7e-02        0    40  9.6e-16
-       2  s111       6  1.0e-02     3.7e-02        0    34  5.8e-16
-       3   s21       3  2.4e-03     3.0e-02        0    31  6.5e-16
-       4   s21       3  1.2e-03     4.3e-02        0    28  6.4e-16
-       5  s111       6  2.9e-02     5.3e-02        0    22  6.1e-16
-       6   s21       3  2.3e-02     7.7e-02        0    19  7.2e-16
-       7   s21       3  5.3e-02     9.6e-02        0    16  5.0e-16
-       8   s21       3  4.6e-02     1.3e-01        0    13  6.3e-16
-       9   s21       3  7.1e-02     1.5e-01        0    10  6.2e-16
-      10   s21       3  1.4e-01     3.0e-01        0     7  6.0e-16
-
-    """
-  with_tool(() => expect_report("triangle 5 --margin 1e-9", expected))
+  with_tool(() => expect_report("triangle 5 --margin 1e-9", "triangle_5"))
 }
 
 test "a given rule may be just at the margin" with scenarios {
@@ -676,34 +491,9 @@ test "a given rule may be just at the margin" with scenarios {
     0.125 0.125 0.125 0.25
 
     """
-  expected = """
-    tetrahedron, degree 1: 4 points in 1 group
-    Given rule: 4 points, passed unchanged, ended with 4.
-    Largest error 2.2e-16. Smallest barycentric coordinate 1.2e-01.
-
-    Groups (each has every order of its barycentric coordinates)
-    group  kind  points                  weight                      b0                      b1                      b2                      b3
-        1   s31       4  2.5000000000000000e-01  1.2500000000000000e-01  1.2500000000000000e-01  1.2500000000000000e-01  6.2500000000000000e-01
-
-    Points (the weights add up to 1)
-                         x                       y                       z                  weight
-    1.2500000000000000e-01  1.2500000000000000e-01  6.2500000000000000e-01  2.5000000000000000e-01
-    1.2500000000000000e-01  6.2500000000000000e-01  1.2500000000000000e-01  2.5000000000000000e-01
-    6.2500000000000000e-01  1.2500000000000000e-01  1.2500000000000000e-01  2.5000000000000000e-01
-    1.2500000000000000e-01  1.2500000000000000e-01  1.2500000000000000e-01  2.5000000000000000e-01
-
-    Errors (each has to be at most 1.0e-12)
-    degree  monomial  orthonormal
-         0   0.0e+00      2.2e-16
-         1   0.0e+00      2.2e-16
-
-    Removals (starting from 4 points in 1 group)
-    step  kind  points  weight  usefulness  refused  left  error
-
-    """
   with_tool(() => {
     write_file("four.txt", rows)
-    expect_report("tetrahedron 1 --from four.txt --margin 0.125", expected)
+    expect_report("tetrahedron 1 --from four.txt --margin 0.125", "tetrahedron_1_at_margin")
   })
 }
 
@@ -714,33 +504,9 @@ test "a graded rule passes with a narrower margin" with scenarios {
     1.1641532182693481e-10 1.1641532182693481e-10 0.3333333333333333
 
     """
-  expected = """
-    triangle, degree 1: 3 points in 1 group
-    Given rule: 3 points, passed unchanged, ended with 3.
-    Largest error 1.1e-16. Smallest barycentric coordinate 1.2e-10.
-
-    Groups (each has every order of its barycentric coordinates)
-    group  kind  points                  weight                      b0                      b1                      b2
-        1   s21       3  3.3333333333333331e-01  1.1641532182693481e-10  1.1641532182693481e-10  9.9999999976716936e-01
-
-    Points (the weights add up to 1)
-                         x                       y                  weight
-    1.1641532182693481e-10  9.9999999976716936e-01  3.3333333333333331e-01
-    9.9999999976716936e-01  1.1641532182693481e-10  3.3333333333333331e-01
-    1.1641532182693481e-10  1.1641532182693481e-10  3.3333333333333331e-01
-
-    Errors (each has to be at most 1.0e-12)
-    degree  monomial  orthonormal
-         0   0.0e+00      0.0e+00
-         1   0.0e+00      1.1e-16
-
-    Removals (starting from 3 points in 1 group)
-    step  kind  points  weight  usefulness  refused  left  error
-
-    """
   with_tool(() => {
     write_file("graded.txt", rows)
-    expect_report("triangle 1 --from graded.txt --margin 1e-12", expected)
+    expect_report("triangle 1 --from graded.txt --margin 1e-12", "triangle_1_graded")
   })
 }
 
@@ -751,32 +517,7 @@ test "a rule on standard input passes with a margin of 0" with scenarios {
     0.16666666666666666 0.16666666666666666 0.3333333333333333
 
     """
-  expected = """
-    triangle, degree 2: 3 points in 1 group
-    Given rule: 3 points, passed unchanged, ended with 3.
-    Largest error 1.9e-16. Smallest barycentric coordinate 1.7e-01.
-
-    Groups (each has every order of its barycentric coordinates)
-    group  kind  points                  weight                      b0                      b1                      b2
-        1   s21       3  3.3333333333333331e-01  1.6666666666666666e-01  1.6666666666666666e-01  6.6666666666666663e-01
-
-    Points (the weights add up to 1)
-                         x                       y                  weight
-    1.6666666666666666e-01  6.6666666666666663e-01  3.3333333333333331e-01
-    6.6666666666666663e-01  1.6666666666666666e-01  3.3333333333333331e-01
-    1.6666666666666666e-01  1.6666666666666666e-01  3.3333333333333331e-01
-
-    Errors (each has to be at most 1.0e-12)
-    degree  monomial  orthonormal
-         0   0.0e+00      0.0e+00
-         1   0.0e+00      0.0e+00
-         2   0.0e+00      1.9e-16
-
-    Removals (starting from 3 points in 1 group)
-    step  kind  points  weight  usefulness  refused  left  error
-
-    """
-  with_tool(() => expect_report("triangle 2 --from - --margin 0", expected, rows))
+  with_tool(() => expect_report("triangle 2 --from - --margin 0", "triangle_2_unchanged", rows))
 }
 
 test "a given row under the margin is refused, even with attempts" with scenarios {
@@ -829,37 +570,10 @@ test "groups whose coordinates differ in their last bits are solved, and removed
     0.11 0.78 0.08333333333333333
 
     """
-  (rows, fate) = each(
-    (other_six + six_rows("0.08333333333333333"), "12 points, passed unchanged"),
-    (six_rows("0.166666667"), "6 points, adjusted by 3.3e-10"),
+  (rows, expected) = each(
+    (other_six + six_rows("0.08333333333333333"), "triangle_1_last_bits_removed"),
+    (six_rows("0.166666667"), "triangle_1_last_bits_solved"),
   )
-  expected = """
-    triangle, degree 1: 1 point in 1 group
-    Given rule: {fate}, ended with 6.
-    Reached by 4 of 4 attempts, with seed 1.
-    Largest error 1.7e-16. Smallest barycentric coordinate 3.3e-01.
-
-    Groups (each has every order of its barycentric coordinates)
-    group  kind  points                  weight                      b0                      b1                      b2
-        1    s3       1  1.0000000000000000e+00  3.3333333333333337e-01  3.3333333333333337e-01  3.3333333333333337e-01
-
-    Points (the weights add up to 1)
-                         x                       y                  weight
-    3.3333333333333337e-01  3.3333333333333337e-01  1.0000000000000000e+00
-
-    Errors (each has to be at most 1.0e-12)
-    degree  monomial  orthonormal
-         0   0.0e+00      0.0e+00
-         1   1.7e-16      1.2e-16
-
-    Removals (starting from 16 points in 5 groups)
-    step  kind  points   weight  usefulness  refused  left    error
-       1  s111       6  3.3e-02     3.3e-02        0    10  1.4e-16
-       2   s21       3  8.3e-02     8.3e-02        0     7  2.4e-16
-       3   s21       3  1.1e-01     1.1e-01        0     4  3.3e-16
-       4   s21       3  1.7e-01     1.7e-01        0     1  1.7e-16
-
-    """
   with_tool(() => expect_report("triangle 1 --from - --attempts 4", expected, rows))
 }
 
@@ -941,33 +655,7 @@ test "a table with just as many rows as its degree needs passes" with scenarios 
     1.3819660112501056e-01 1.3819660112501056e-01 1.3819660112501056e-01 2.4999999999999994e-01
 
     """
-  expected = """
-    tetrahedron, degree 2: 4 points in 1 group
-    Given rule: 4 points, passed unchanged, ended with 4.
-    Largest error 5.2e-16. Smallest barycentric coordinate 1.4e-01.
-
-    Groups (each has every order of its barycentric coordinates)
-    group  kind  points                  weight                      b0                      b1                      b2                      b3
-        1   s31       4  2.4999999999999994e-01  1.3819660112501056e-01  1.3819660112501056e-01  1.3819660112501056e-01  5.8541019662496840e-01
-
-    Points (the weights add up to 1)
-                         x                       y                       z                  weight
-    1.3819660112501056e-01  1.3819660112501056e-01  5.8541019662496840e-01  2.4999999999999994e-01
-    1.3819660112501056e-01  5.8541019662496840e-01  1.3819660112501056e-01  2.4999999999999994e-01
-    5.8541019662496840e-01  1.3819660112501056e-01  1.3819660112501056e-01  2.4999999999999994e-01
-    1.3819660112501056e-01  1.3819660112501056e-01  1.3819660112501056e-01  2.4999999999999994e-01
-
-    Errors (each has to be at most 1.0e-12)
-    degree  monomial  orthonormal
-         0   2.2e-16      0.0e+00
-         1   1.1e-16      0.0e+00
-         2   2.8e-16      5.2e-16
-
-    Removals (starting from 4 points in 1 group)
-    step  kind  points  weight  usefulness  refused  left  error
-
-    """
-  with_tool(() => expect_report("tetrahedron 2 --from -", expected, rows))
+  with_tool(() => expect_report("tetrahedron 2 --from -", "tetrahedron_2_unchanged", rows))
 }
 
 fn warning(group: Int) -> Text {
@@ -975,36 +663,13 @@ fn warning(group: Int) -> Text {
 }
 
 test "a given group whose points are bits apart gets its report, and a warning" with scenarios {
-  expected = """
-    triangle, degree 1: 6 points in 1 group
-    Given rule: 6 points, passed unchanged, ended with 6.
-    Largest error 1.7e-16. Smallest barycentric coordinate 1.5e-01.
-
-    Groups (each has every order of its barycentric coordinates)
-    group  kind  points                  weight                      b0                      b1                      b2
-        1  s111       6  1.6666666666666666e-01  6.9999999999999996e-01  1.4999999999999999e-01  1.5000000000000005e-01
-
-    Points (the weights add up to 1)
-                         x                       y                  weight
-    1.4999999999999999e-01  1.5000000000000005e-01  1.6666666666666666e-01
-    1.5000000000000005e-01  1.4999999999999999e-01  1.6666666666666666e-01
-    6.9999999999999996e-01  1.5000000000000005e-01  1.6666666666666666e-01
-    1.5000000000000005e-01  6.9999999999999996e-01  1.6666666666666666e-01
-    6.9999999999999996e-01  1.4999999999999999e-01  1.6666666666666666e-01
-    1.4999999999999999e-01  6.9999999999999996e-01  1.6666666666666666e-01
-
-    Errors (each has to be at most 1.0e-12)
-    degree  monomial  orthonormal
-         0   1.1e-16      1.1e-16
-         1   1.7e-16      1.6e-16
-
-    Removals (starting from 6 points in 1 group)
-    step  kind  points  weight  usefulness  refused  left  error
-
-    """
   with_tool(() => {
     expect run_command("triangle 1 --from -", input: six_rows("0.16666666666666666"))
-      == CommandResult { exit_code: 0, stdout: expected, stderr: warning(1) }
+      == CommandResult {
+        exit_code: 0,
+        stdout: saved_report("triangle_1_crowded"),
+        stderr: warning(1),
+      }
   })
 }
 
@@ -1017,34 +682,12 @@ test "points that are 7.6e-6 apart get a warning" with scenarios {
     0.2499980926513672 0.2499980926513672 0.2499980926513672 0.25
 
     """
-  expected = """
-    tetrahedron, degree 1: 4 points in 1 group
-    Given rule: 4 points, passed unchanged, ended with 4.
-    Largest error 2.2e-16. Smallest barycentric coordinate 2.5e-01.
-
-    Groups (each has every order of its barycentric coordinates)
-    group  kind  points                  weight                      b0                      b1                      b2                      b3
-        1   s31       4  2.5000000000000000e-01  2.4999809265136719e-01  2.4999809265136719e-01  2.4999809265136719e-01  2.5000572204589844e-01
-
-    Points (the weights add up to 1)
-                         x                       y                       z                  weight
-    2.4999809265136719e-01  2.4999809265136719e-01  2.5000572204589844e-01  2.5000000000000000e-01
-    2.4999809265136719e-01  2.5000572204589844e-01  2.4999809265136719e-01  2.5000000000000000e-01
-    2.5000572204589844e-01  2.4999809265136719e-01  2.4999809265136719e-01  2.5000000000000000e-01
-    2.4999809265136719e-01  2.4999809265136719e-01  2.4999809265136719e-01  2.5000000000000000e-01
-
-    Errors (each has to be at most 1.0e-12)
-    degree  monomial  orthonormal
-         0   0.0e+00      2.2e-16
-         1   0.0e+00      2.2e-16
-
-    Removals (starting from 4 points in 1 group)
-    step  kind  points  weight  usefulness  refused  left  error
-
-    """
   with_tool(() => {
-    expect run_command("tetrahedron 1 --from -", input: rows)
-      == CommandResult { exit_code: 0, stdout: expected, stderr: warning(1) }
+    expect run_command("tetrahedron 1 --from -", input: rows) == CommandResult {
+      exit_code: 0,
+      stdout: saved_report("tetrahedron_1_crowded"),
+      stderr: warning(1),
+    }
   })
 }
 
