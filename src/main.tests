@@ -1,179 +1,13 @@
 // These tests run the real main on a simulated machine, and judge only what it prints.
-import printf
 import random
 import server/scenarios { CommandResult, run_command, start_command, write_file }
-import ./helpers { factorial, typed_exactly }
+import ./end_to_end/checks {
+  SmallDegree, expect_report, number, rows_under, saved_report, warning, warning_for,
+}
+import ./helpers { typed_exactly }
 import ./published
 
-fn with_tool(scene: fn()) { scenarios.run(main, autostart: false, scene) }
-
-// Returns the cells of the table under a title, without its headings.
-fn rows_under(title: Str, printed: Str) -> List<List<Str>> {
-  section = printed.split_text("\n\n").first_where(part => part.starts_with(title))
-    else panic("there's no such section")
-  section.lines()[2..].map(line => line.words().list())
-}
-
-fn number(cell: Str) -> F64 { cell.to_float() else panic("that's not a number") }
-
-type SmallDegree = Int where 0 <= it <= 5
-
-test "the printed rule is positive, inside and exact on every x^a y^b z^c" (
-  shape: Shape,
-  degree: SmallDegree,
-  seed: Int,
-) with scenarios {
-  with_tool(() => {
-    ran = run_command("{shape.name} {degree} --attempts 1 --seed={seed}")
-    expect ran.exit_code == 0 and ran.stderr == warning_for(ran.stdout)
-    axes = if shape is :triangle { 2 } else { 3 }
-    points = rows_under("Points", ran.stdout).map(row => row.map(cell => number(cell)))
-    expect ran.stdout.starts_with("{shape.name}, degree {degree}: {points.size} point")
-    expect points.all(row => row.all(value => value > 0.0) and row[..axes].sum() < 1.0)
-
-    for a in 0..=degree {
-      for b in 0..=degree - a {
-        for c in 0..=(if axes == 2 { 0 } else { degree - a - b }) {
-          terms = points.map(row => row[axes] * row[0].powi(a) * row[1].powi(b) * row[2].powi(c))
-          mean = factorial(axes) * factorial(a) * factorial(b) * factorial(c)
-            / factorial(axes + a + b + c)
-          expect terms.sum().is_near(mean, 1e-12 * mean)
-        }
-      }
-    }
-  })
-}
-
-test "the groups and the history add up to the points" with scenarios {
-  with_tool(() => {
-    printed = run_command("tetrahedron 5 --attempts 2").stdout
-    expect printed.starts_with("tetrahedron, degree 5: 14 points in 3 groups\nReached by ")
-    expect rows_under("Points", printed).size == 14
-    expect rows_under("Groups", printed).map(row => "{row[1]} {row[2]}")
-      == ["s31 4", "s31 4", "s22 6"]
-    expect rows_under("Errors", printed).map(row => row[0]) == ["0", "1", "2", "3", "4", "5"]
-    expect printed.contains("Removals (starting from 193 points in 21 groups)")
-
-    var left = 193.0
-    for row in rows_under("Removals", printed) {
-      left -= number(row[2])
-      expect number(row[6]) == left
-    }
-
-    expect left == 14.0
-  })
-}
-
-// Runs the command for each shape, and gives `judge` the report and the search's own outcome.
-fn with_report(judge: fn(Str, Request, Outcome)) {
-  (shape, degree) = each((Shape.triangle, 6), (Shape.tetrahedron, 7))
-  request = Request { shape, degree, attempts: 6, seed: 9 }
-  outcome = search.run(request) else panic("no rule was found")
-  with_tool(() => {
-    judge(run_command("{shape.name} {degree} --attempts 6 --seed 9").stdout, request, outcome)
-  })
-}
-
-fn two_digits(value: F64) -> Text { printf.format_double(value, 'e', 1) }
-
-test "the summary has the rule's size, error and clearance, and who reached it" with scenarios {
-  with_report((printed, request, outcome) => {
-    rule = outcome.best.rule
-    reached = outcome.sizes.count(size => size == rule.points.size)
-    expect reached < request.attempts  // Otherwise a wrong count could pass.
-    (error, clearance) = (two_digits(rule.error()), two_digits(rule.clearance()))
-    size = "{rule.points.size} points in {rule.groups.size} groups"
-    expect printed.lines()[..4] == [
-      "{request.shape.name}, degree {request.degree}: {size}",
-      "Reached by {reached} of 6 attempts, with seed 9.",
-      "Largest error {error}. Smallest barycentric coordinate {clearance}.",
-      "",
-    ]
-  })
-}
-
-test "the printed points are the very ones that were checked" with scenarios {
-  with_report((printed, request, outcome) => {
-    expect rows_under("Points", printed).map(row => row.map(cell => number(cell)))
-      == outcome.best.rule.points.map(point => {
-        point.coordinates[1..request.shape.corners] + [point.weight]
-      })
-  })
-}
-
-test "the printed groups are the very ones that were checked" with scenarios {
-  with_report((printed, request, outcome) => {
-    rows = rows_under("Groups", printed)
-    expect rows.size == outcome.best.rule.groups.size
-    for index, group in outcome.best.rule.groups {
-      expect rows[index][..3].join(" ") == "{index + 1} {group.kind.name} {group.kind.size}"
-      expect rows[index][3..].map(cell => number(cell))
-        == [group.weight] + group.coordinates()[..request.shape.corners]
-    }
-  })
-}
-
-test "the printed errors are the rule's, at every degree" with scenarios {
-  with_report((printed, request, outcome) => {
-    rule = outcome.best.rule
-    expect rows_under("Errors", printed).map(row => row.join(" "))
-      == List.filled_by(request.degree + 1, degree => {
-        monomial = two_digits(rule.monomial_errors[degree])
-        "{degree} {monomial} {two_digits(rule.orthonormal_errors[degree])}"
-      })
-  })
-}
-
-test "the printed history is the winning attempt's, in every column" with scenarios {
-  with_report((printed, _, outcome) => {
-    (start, removals) = (outcome.best.start, outcome.best.removals)
-    expect removals.any(removal => removal.refused > 0)  // Otherwise a column of zeros could pass.
-    expect printed.contains(
-      "\nRemovals (starting from {start.points.size} points in {start.groups.size} groups)\n"
-    )
-
-    rows = rows_under("Removals", printed)
-    expect rows.size == removals.size
-    for index, removal in removals {
-      expected: List<Text> = [
-        "{index + 1}",
-        "{removal.group.kind.name}",
-        "{removal.group.kind.size}",
-        two_digits(removal.group.weight),
-        two_digits(removal.usefulness),
-        "{removal.refused}",
-        "{removal.points_left}",
-        two_digits(removal.error),
-      ]
-      expect rows[index].join(" ") == expected.join(" ")
-    }
-  })
-}
-
-test "each table's headings name its columns in order" with scenarios {
-  with_report((printed, request, _) => {
-    (corners, axes) = match request.shape {
-      :triangle => ("b0 b1 b2", "x y")
-      :tetrahedron => ("b0 b1 b2 b3", "x y z")
-    }
-
-    tables = printed.split_text("\n\n").list()[1..]
-    expect tables.map(section => section.lines()[1].words().list().join(" ")) == [
-      "group kind points weight {corners}",
-      "{axes} weight",
-      "degree monomial orthonormal",
-      "step kind points weight usefulness refused left error",
-    ]
-    expect tables[2].starts_with("Errors (each has to be at most 1.0e-12)\n")
-  })
-}
-
-test "an attempt that was left out counts as tried, and not as having reached the size" {
-  request = Request { shape: :triangle, degree: 1, attempts: 2, seed: 1 }
-  outcome = search.run(request) else panic("no rule was found")
-  expect report.text(Request { ..request, attempts: 5 }, outcome).lines()[1]
-    == "Reached by 2 of 5 attempts, with seed 1."
-}
+pub fn with_tool(scene: fn()) { scenarios.run(main, autostart: false, scene) }
 
 test "a bad command line is refused" with scenarios {
   (arguments, message) = each(
@@ -213,33 +47,6 @@ test "output that can't be written ends the tool with 3" with scenarios {
     process = start_command("triangle 1 --attempts 1")
     process.close_output()
     expect process.wait_for_exit(1m) == 3
-  })
-}
-
-test "a given rule's line says how it was changed" with scenarios {
-  with_tool(() => {
-    printed = run_command("triangle 1 --from -", input: "0.333333333 0.333333333 1").stdout
-    expect printed.lines()[..2] == [
-      "triangle, degree 1: 1 point in 1 group",
-      "Given rule: 1 point, adjusted by 3.3e-10, ended with 1.",
-    ]
-    expect printed.lines()[2].starts_with("Largest error ")
-  })
-}
-
-test "the attempts that reached the size don't include the given rule, and may be none"
-    with scenarios {
-  with_tool(() => {
-    best = run_command("triangle 6 --attempts 8").stdout
-    expect best.starts_with("triangle, degree 6: 12 points")
-    expect run_command("triangle 6 --attempts 1 --seed 2").stdout
-      .starts_with("triangle, degree 6: 13 points")
-    expect run_command("triangle 6 --attempts 1 --seed 2 --from -", input: best).stdout
-        .lines()[1..3]
-      == [
-        "Given rule: 12 points, passed unchanged, ended with 12.",
-        "Reached by 0 of 1 attempt, with seed 2.",
-      ]
   })
 }
 
@@ -358,67 +165,10 @@ test "a removal from a given rule doesn't stand if it would break the margin" wi
   })
 }
 
-// These are the cases that came with the ticket for --from.
-
-const saved_reports = embed "end_to_end/reports/"
-
-// Returns the text of reports/NAME.txt.
-fn saved_report(name: Str) -> Text {
-  (_, contents) = saved_reports.first_where(((file, _)) => file == "{name}.txt")
-    else panic("there's no such report")
-  contents.utf8_lossy()
-}
-
-// Expects the saved report of this name to the byte, and no warning.
-fn expect_report(arguments: Str, name: Str, input: Str = "") {
-  expect run_command(arguments, input: input)
-    == CommandResult { exit_code: 0, stdout: saved_report(name) }
-}
-
 test "a report that's given back wins the tie with the attempts that found it" with scenarios {
   with_tool(() => {
     write_file("best.txt", saved_report("triangle_6"))
     expect_report("triangle 6 --from best.txt --attempts 64", "triangle_6_given_back")
-  })
-}
-
-test "a Fortran table on standard input, weighted by area, passes unchanged" with scenarios {
-  input = "# weights add up to the area\r\n"
-    + "1.6666666666666666D-01, 1.6666666666666666D-01, 1.6666666666666666D-01\r\n"
-    + "\r\n"
-    + "6.6666666666666663d-01,1.6666666666666666D-01,1.6666666666666666D-01  # near (1, 0)\r\n"
-    + "  1.6666666666666666D-01\t6.6666666666666663d-01\t0.16666666666666666"
-  with_tool(() => expect_report("triangle 2 --from -", "triangle_2_unchanged", input))
-}
-
-test "a given rule loses the groups that it doesn't need" with scenarios {
-  rows = """
-    0.25 0.25 0.25 0.5
-    0.125 0.125 0.625 0.125
-    0.125 0.625 0.125 0.125
-    0.625 0.125 0.125 0.125
-    0.125 0.125 0.125 0.125
-
-    """
-  with_tool(() => {
-    write_file("five.txt", rows)
-    expect_report("tetrahedron 1 --from five.txt", "tetrahedron_1_shrunk")
-  })
-}
-
-test "an attempt beats a given rule that can't shrink" with scenarios {
-  rows = """
-    0.659027622374092 0.231933368553031 0.16666666666666666
-    0.659027622374092 0.109039009072877 0.16666666666666666
-    0.231933368553031 0.659027622374092 0.16666666666666666
-    0.231933368553031 0.109039009072877 0.16666666666666666
-    0.109039009072877 0.659027622374092 0.16666666666666666
-    0.109039009072877 0.231933368553031 0.16666666666666666
-
-    """
-  with_tool(() => {
-    write_file("six.txt", rows)
-    expect_report("triangle 2 --from six.txt --attempts 64", "triangle_2_beaten")
   })
 }
 
@@ -475,8 +225,6 @@ test "a short row is refused" with scenarios {
     """
   expect_refusal("tetrahedron 1", rows, 2, "line 3")
 }
-
-// These are the cases that came with the ticket for --margin.
 
 test "the default margin, written out, gives the report that it always did" with scenarios {
   with_tool(() => expect_report("triangle 5 --margin 1e-9", "triangle_5"))
@@ -544,8 +292,6 @@ test "a margin that leaves no rule, or is out of range, gets no report" with sce
     expect ran.exit_code == exit_code and ran.stdout == "" and ran.stderr.contains(words)
   })
 }
-
-// These are the cases that came with the ticket for five faults.
 
 // The six orders of (0.7, 0.15, 1 - 0.7 - 0.15).
 fn six_rows(weight: Str) -> Text {
@@ -646,22 +392,6 @@ test "a table that's far too small is refused at once, but its other faults come
   expect_refusal(arguments, rows, 1, words)
 }
 
-test "a table with just as many rows as its degree needs passes" with scenarios {
-  rows = """
-    # just as many points as degree 2 needs
-    1.3819660112501056e-01 1.3819660112501056e-01 5.8541019662496840e-01 2.4999999999999994e-01
-    1.3819660112501056e-01 5.8541019662496840e-01 1.3819660112501056e-01 2.4999999999999994e-01
-    5.8541019662496840e-01 1.3819660112501056e-01 1.3819660112501056e-01 2.4999999999999994e-01
-    1.3819660112501056e-01 1.3819660112501056e-01 1.3819660112501056e-01 2.4999999999999994e-01
-
-    """
-  with_tool(() => expect_report("tetrahedron 2 --from -", "tetrahedron_2_unchanged", rows))
-}
-
-fn warning(group: Int) -> Text {
-  "cubature: warning: points all but coincide in group {group}\n"
-}
-
 test "a given group whose points are bits apart gets its report, and a warning" with scenarios {
   with_tool(() => {
     expect run_command("triangle 1 --from -", input: six_rows("0.16666666666666666"))
@@ -700,26 +430,6 @@ test "a found rule whose points all but coincide gets a warning" with scenarios 
     ran = run_command(arguments)
     expect ran.exit_code == 0 and ran.stderr == warning(group)
   })
-}
-
-// Works out the warning from the printed tables alone.
-fn warning_for(printed: Str) -> Text {
-  places = rows_under("Points", printed).map(row => row[..row.size - 1].map(cell => number(cell)))
-  owners = rows_under("Groups", printed).flat_map(row => {
-    List.filled(row[2].to_int() else panic("that's not a count"), number(row[0]))
-  })
-
-  for at, place in places {
-    close = places.count(other => {
-      List.filled_by(place.size, axis => (place[axis] - other[axis]).abs()).all(gap => gap < 1e-5)
-    })
-
-    if close > 1 {
-      return warning(owners[at].to_int() else panic("that's not a group"))
-    }
-  }
-
-  ""
 }
 
 // One group of a rule of degree 5 is split or doubled, by a little more or less than the limit. A
