@@ -52,10 +52,7 @@ test "a group whose coordinates differ in their last bits can move them apart" w
     },
   ]
   rows = typed_exactly(:tetrahedron, shapes.points_of(groups))
-  with_tool(() => {
-    expect run_command("tetrahedron 3 --from -", input: rows).stdout.lines()[1]
-      == "Given rule: 16 points, passed unchanged, ended with 12."
-  })
+  with_tool(() => expect_report("tetrahedron 3 --from -", "tetrahedron_3_off_mirror", rows))
 }
 
 test "a given group whose points are bits apart gets its report, and a warning" with scenarios {

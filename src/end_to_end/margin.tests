@@ -21,6 +21,11 @@ test "the default margin may be written out, and gives the same report as none" 
   with_tool(() => expect_report(each("triangle 5", "triangle 5 --margin 1e-9"), "triangle_5"))
 }
 
+test "a search keeps within a chosen margin" with scenarios {
+  arguments = "tetrahedron 3 --margin 0.03 --attempts 2 --seed 7"
+  with_tool(() => expect_report(arguments, "tetrahedron_3_within_margin"))
+}
+
 test "a given rule may be just at the margin" with scenarios {
   rows = """
     # x y z weight
@@ -81,6 +86,13 @@ test "a table with a row right at the margin is solved, though it has far to go"
   })
 }
 
+test "a table that's solved away from the margin says how far it moved" with scenarios {
+  with_tool(() => {
+    write_file("three.txt", corner_rows(0.05, 0.9, "0.333333333"))
+    expect_report("triangle 2 --margin 0.05 --from three.txt", "triangle_2_off_margin")
+  })
+}
+
 test "a report is solved at a higher degree, with its smallest coordinate as the margin"
     with scenarios {
   with_tool(() => {
@@ -94,7 +106,6 @@ test "a report is solved at a higher degree, with its smallest coordinate as the
 test "a row right at the margin doesn't keep another group from going" with scenarios {
   rows = corner_rows(0.05, 0.9, "0.08") + "0.3333333333333333 0.3333333333333333 0.76"
   with_tool(() => {
-    expect run_command("triangle 2 --margin 0.05 --from -", input: rows).stdout
-      .starts_with("triangle, degree 2: 3 points")
+    expect_report("triangle 2 --margin 0.05 --from -", "triangle_2_off_margin_shrunk", rows)
   })
 }

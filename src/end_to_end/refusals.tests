@@ -146,6 +146,26 @@ test "a given row that's too near a face is refused with the margin in force" wi
   })
 }
 
+test "the midpoints of the sides are refused, even with a margin of 0" with scenarios {
+  rows = """
+    # the midpoints of the sides
+    0.5 0.5 0.3333333333333333
+    0 0.5 0.3333333333333333
+    0.5 0 0.3333333333333333
+
+    """
+  expect_refusal("triangle 1 --margin 0", rows, 1, "line 2: the point has to be strictly inside")
+}
+
+test "a tetrahedron's weights can't add up to a triangle's area" with scenarios {
+  expect_refusal("tetrahedron 1", "0.25 0.25 0.25 0.5\n", 1, "add up to 0.5")
+}
+
+test "a group whose weights differ is refused" with scenarios {
+  rows = "0.2 0.2 0.33\n0.2 0.6 0.33\n0.6 0.2 0.34\n"
+  expect_refusal("triangle 1", rows, 1, "a point of another weight")
+}
+
 test "a rule without mirror symmetry is refused" with scenarios {
   rows = """
     0.1 0.3 0.3333333333333333
