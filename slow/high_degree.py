@@ -5,6 +5,7 @@ import sys
 
 sys.path.insert(0, str(pathlib.Path(__file__).resolve().parent.parent / "test"))
 import exact
+from program import report_of
 
-exact.check("triangle", 60, attempts=4, most_points=660)
-exact.check("tetrahedron", 28, attempts=4, most_points=1200)
+exact.check_report(report_of("triangle", 60, "--attempts", 4), 60, most_points=660)
+exact.check_report(report_of("tetrahedron", 28, "--attempts", 4), 28, most_points=1200)

@@ -1,25 +1,14 @@
-#!/usr/bin/env python3
-"""Checks large rules from the built program in exact arithmetic, from the printed report alone."""
+"""Checks a rule in exact arithmetic, from the printed report alone. The scripts beside this share it."""
 import functools
 import itertools
 import math
-import os
-import subprocess
 from fractions import Fraction
+
+from program import rows_under
 
 BITS = 200  # Every printed number is a whole multiple of 2^-BITS.
 ONE = 1 << BITS
 TOLERANCE = Fraction(1, 10**12)
-
-
-def report_of(shape, degree, attempts):
-    command = [os.environ["PROGRAM"], shape, str(degree), "--attempts", str(attempts)]
-    return subprocess.run(command, check=True, capture_output=True, text=True).stdout
-
-
-def rows_under(title, report):
-    (section,) = [part for part in report.split("\n\n") if part.startswith(title)]
-    return [line.split() for line in section.splitlines()[2:]]
 
 
 def scaled(cell):
@@ -129,18 +118,3 @@ def check_report(report, degree, most_points, margin=1e-9):
     assert squared <= TOLERANCE**2, f"{title}: orthonormal error {math.sqrt(squared)}"
     print(f"{title}, exact errors {float(monomial):.1e} and {math.sqrt(squared):.1e}")
     return rule
-
-
-def check(shape, degree, attempts, most_points):
-    return check_report(report_of(shape, degree, attempts), degree, most_points)
-
-
-if __name__ == "__main__":
-    # These sizes are the published ones of Witherden and Vincent (2015).
-    for shape, degree, size in [("triangle", 20, 79), ("tetrahedron", 10, 81)]:
-        rule = check(shape, degree, attempts=64, most_points=size)
-        assert squared_orthonormal_error(rule, degree + 1) > Fraction(1, 100), "the check can't see a failure"
-
-    # Even a few attempts should give a small rule at a high degree.
-    check("triangle", 30, attempts=8, most_points=175)
-    check("tetrahedron", 20, attempts=4, most_points=480)

@@ -1,30 +1,17 @@
 #!/usr/bin/env python3
 """Searches within a margin with the built program, and checks the rules in exact arithmetic."""
-import os
-import subprocess
-
 import exact
-
-
-def run(*arguments, rows=None):
-    command = [os.environ["PROGRAM"], *map(str, arguments)]
-    return subprocess.run(command, input=rows, check=True, capture_output=True, text=True).stdout
-
-
-def check_reads_back(shape, degree, report, margin):
-    again = run(shape, degree, "--from", "-", "--margin", margin, rows=report)
-    assert "passed unchanged" in again.splitlines()[1], again
-    assert again.split("\n\n")[1:4] == report.split("\n\n")[1:4], again
+from program import check_reads_back, report_of, rows_under
 
 
 def check(shape, degree, margin, most_points):
-    report = run(shape, degree, "--margin", margin)
+    report = report_of(shape, degree, "--margin", margin)
     exact.check_report(report, degree, most_points, margin)
-    check_reads_back(shape, degree, report, margin)
+    check_reads_back(shape, degree, report, "--margin", margin)
 
     # It also passes with its own smallest coordinate as the margin.
-    smallest = min(float(cell) for row in exact.rows_under("Groups", report) for cell in row[4:])
-    check_reads_back(shape, degree, report, smallest)
+    smallest = min(float(cell) for row in rows_under("Groups", report) for cell in row[4:])
+    check_reads_back(shape, degree, report, "--margin", smallest)
 
 
 # These sizes are the ones that the owner asked for.
@@ -35,4 +22,4 @@ check("triangle", 20, 0.005, most_points=85)
 check("tetrahedron", 11, 0.02, most_points=110)
 check("triangle", 20, 0, most_points=79)
 
-assert run("tetrahedron", 11, "--margin", "1e-9") == run("tetrahedron", 11)
+assert report_of("tetrahedron", 11, "--margin", "1e-9") == report_of("tetrahedron", 11)

@@ -3,12 +3,10 @@
 import os
 import subprocess
 
+from program import report_of, run
+
 CROWDED = ["triangle", "19", "--attempts", "1", "--seed", "120"]
 WARNING = "cubature: warning: points all but coincide in group 3\n"
-
-
-def run(arguments, stdout=subprocess.PIPE, stderr=subprocess.PIPE):
-    return subprocess.run([os.environ["PROGRAM"], *arguments], stdout=stdout, stderr=stderr, text=True)
 
 
 def unwritable_streams():
@@ -17,16 +15,16 @@ def unwritable_streams():
     return [writer, open("/dev/full", "w"), open(os.devnull)]
 
 
-report = run(CROWDED).stdout
-assert run(CROWDED, stderr=subprocess.STDOUT).stdout == report + WARNING
+report = report_of(*CROWDED)
+assert run(*CROWDED, stderr=subprocess.STDOUT).stdout == report + WARNING
 
 for stream in unwritable_streams():
-    ran = run(CROWDED, stderr=stream)
+    ran = run(*CROWDED, stderr=stream)
     assert (ran.returncode, ran.stdout) == (0, report), ran
 
     # A rule that wasn't printed gets no warning.
-    ran = run(CROWDED, stdout=stream)
+    ran = run(*CROWDED, stdout=stream)
     assert ran.returncode == 3 and "warning" not in ran.stderr, ran
 
-    ran = run(["--help"], stdout=stream)
+    ran = run("--help", stdout=stream)
     assert ran.returncode == 3 and "the output is incomplete" in ran.stderr, ran

@@ -2,17 +2,16 @@
 """Gives the built program tables that are too small for the degree, but slow to group."""
 import itertools
 import math
-import os
 import random
 import resource
-import subprocess
+
+from program import EXACT_PLACES, run
 
 
 def check_refused(shape, lines, words):
     # This counts the processor's time, since other scripts may be running.
     before = resource.getrusage(resource.RUSAGE_CHILDREN).ru_utime
-    command = [os.environ["PROGRAM"], shape, "500", "--from", "-", "--attempts", "4"]
-    ran = subprocess.run(command, input="\n".join(lines), capture_output=True, text=True, timeout=30)
+    ran = run(shape, 500, "--from", "-", "--attempts", 4, rows="\n".join(lines), timeout=30)
     seconds = resource.getrusage(resource.RUSAGE_CHILDREN).ru_utime - before
     assert (ran.returncode, ran.stdout) == (1, "") and words in ran.stderr, ran
     assert seconds < 1, f"{len(lines)} rows took {seconds:.1f} seconds"
@@ -27,7 +26,7 @@ def check_large(shape, corners, count):
     rng = random.Random(1)
     groups = [[rng.expovariate(1) + 0.001 for _ in range(corners)] for _ in range(count)]
     groups = [[value / sum(values) for value in values] for values in groups]
-    for places in [30, 12]:
+    for places in [EXACT_PLACES, 12]:
         lines = rows_of(groups, places)
         rng.shuffle(lines)
         check_refused(shape, lines, "couldn't be solved at degree 500")
@@ -41,7 +40,7 @@ def check_many_choices():
         b = 1 - 2 * a
         next_a, next_b = math.nextafter(a, 1), math.nextafter(b, 1)
         groups += [(a, next_a, b), (a, a, next_b), (next_a, next_a, next_b)]
-    check_refused("triangle", rows_of(groups, 30) + ["0.1 0.2 1e-9"], "not symmetric")
+    check_refused("triangle", rows_of(groups, EXACT_PLACES) + ["0.1 0.2 1e-9"], "not symmetric")
 
 
 check_large("triangle", 3, count=5270)  # This is the most that's too few.
