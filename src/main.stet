@@ -5,13 +5,13 @@ import cli
 import io
 import system
 import ./acceptance { Margin, default_margin }
+import ./crowding
 import ./grouping { Table }
 import ./reading
 import ./refusal { Refusal }
 import ./report
 import ./search { Outcome, Request }
 import ./shapes { Degree, Shape }
-import ./spacing
 
 const default_attempts = 64
 
@@ -78,11 +78,11 @@ fn finish(request: Request, found: Outcome?, is_margin_chosen: Bool) -> u8 {
   claim before warn_of_group(index) {
     io.write_stdout returned _
       and found is some(outcome)
-      and spacing.first_crowded_group(outcome.best.rule) == index
+      and crowding.first_crowded_group(outcome.best.rule) == index
   }
 
   claim if result == 0 and found is some(outcome) {
-    spacing.first_crowded_group(outcome.best.rule) is none or warn_of_group called
+    crowding.first_crowded_group(outcome.best.rule) is none or warn_of_group called
   }
 
   outcome = found else {
@@ -93,7 +93,7 @@ fn finish(request: Request, found: Outcome?, is_margin_chosen: Bool) -> u8 {
 
   exit_code = print(report.text(request, outcome))
   if exit_code != 0 { return exit_code }
-  if spacing.first_crowded_group(outcome.best.rule) is some(index) { warn_of_group(index) }
+  if crowding.first_crowded_group(outcome.best.rule) is some(index) { warn_of_group(index) }
   0
 }
 

@@ -5,10 +5,10 @@
 // removal does.
 import ./acceptance { Rule, Standard }
 import ./loosening
+import ./parting
 import ./region { Region }
 import ./shapes { Group }
 import ./solver
-import ./spacing
 import ./symmetric { Symmetric }
 
 // Values that are this close differ only in their last bits.
@@ -35,7 +35,7 @@ pub fn are_degenerate(standard: Standard, groups: [Group]) -> Bool {
 }
 
 fn accept_parted(standard: Standard, take solved: List<Group>) -> Rule? {
-  standard.accept(spacing.separated(solved)) catch _ { none }
+  standard.accept(parting.parted(solved)) catch _ { none }
 }
 
 // Returns a rule of `solved`, which is what the solver made of the groups. If that's refused even

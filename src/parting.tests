@@ -6,7 +6,7 @@ import ./shapes { Shape }
 test "groups that repeat no point aren't changed" (shape: Shape, seed: u8) {
   var rng = random.new(seed)
   groups = inexact_groups(shape, edit rng)
-  expect separated(groups) == groups
+  expect parted(groups) == groups
 }
 
 test "groups that are all at the centroid, or all at the margin, are parted by a few bits" (
@@ -31,33 +31,9 @@ test "groups that are all at the centroid, or all at the margin, are parted by a
 
   points = F64(shapes.points_of(groups).size)
   for edit group in groups { group.weight /= points }
-  rule = Standard(shape, 1, margin).accept(separated(groups))
+  rule = Standard(shape, 1, margin).accept(parted(groups))
   for index, group in rule.groups {
     expect group.kind == groups[index].kind and group.weight == groups[index].weight
     for at, value in group.values { expect value.is_near(groups[index].values[at], 1e-13) }
   }
-}
-
-fn crowded_among(shape: Shape, places: [Coordinates]) -> Size? {
-  var groups = places.map(coordinates => Group.through(shape, Point { coordinates, weight: 1.0 }))
-  points = F64(shapes.points_of(groups).size)
-  for edit group in groups { group.weight /= points }
-  first_crowded_group(Standard(shape, 1).accept(groups))
-}
-
-test "of two groups whose points all but coincide, the earlier is named" {
-  (gap, expected) = each((9.9e-6, some(1)), (1.01e-5, none))
-  places = [
-    [0.2, 0.2, 0.6, 0.0],
-    [0.1, 0.2, 0.7, 0.0],
-    [0.1, 0.3, 0.6, 0.0],
-    [0.1 + gap, 0.2 - gap, 0.7, 0.0],
-  ]
-  expect crowded_among(:triangle, places) == expected
-}
-
-test "only x, y and z have to be close, and all of them do" {
-  base = [0.1, 0.2, 0.3, 0.4]
-  expect crowded_among(:tetrahedron, [base, [0.099973, 0.200009, 0.300009, 0.400009]]) == 0
-  expect crowded_among(:tetrahedron, [base, [0.1, 0.2, 0.300011, 0.399989]]) is none
 }
