@@ -6,34 +6,34 @@ import ./reading { Row }
 import ./shapes { Group, Point, Shape }
 
 // A little more than the standard allows, so that the order of adding them up doesn't matter.
-const sum_tolerance = 2e-15
+const coordinate_sum_tolerance = 2e-15
 
 // A group, and the index of the row for each of its points.
 pub data Found { group: Group, sources: List<Size> }
 
 // The rows' indexes, by the bits of their y and z, and then of their x.
-type Places = Map<(u64, u64), Map<u64, Size>>
+type RowsByPosition = Map<(u64, u64), Map<u64, Size>>
 
 fn y_and_z(point: Point) -> (u64, u64) {
   (point.coordinates[2].bits(), point.coordinates[3].bits())
 }
 
 // Of two rows at one place, only the later is kept. So the other is left without a group.
-fn places_of(rows: [Row], cluster: [Size]) -> Places {
-  var places = Places()
+fn rows_by_position(rows: [Row], cluster: [Size]) -> RowsByPosition {
+  var positions = RowsByPosition()
   for index in cluster {
     point = rows[index].point
-    places.get_or_insert(y_and_z(point), Map()).put(point.coordinates[1].bits(), index)
+    positions.get_or_insert(y_and_z(point), Map()).put(point.coordinates[1].bits(), index)
   }
 
-  places
+  positions
 }
 
 // Returns none unless each of the group's points is a row.
-fn rows_of(group: Group, rows: [Row], places: Places) -> List<Size>? {
+fn rows_of(group: Group, rows: [Row], positions: RowsByPosition) -> List<Size>? {
   var sources = List<Size>()
   for point in group.points() {
-    source = try (try places.get(y_and_z(point))).get(point.coordinates[1].bits())
+    source = try (try positions.get(y_and_z(point))).get(point.coordinates[1].bits())
     if rows[source].point.weight != point.weight { return none }
     sources.push(source)
   }
@@ -43,13 +43,13 @@ fn rows_of(group: Group, rows: [Row], places: Places) -> List<Size>? {
 
 // Returns the whole groups that a row could be in. There's more than one only if some coordinates
 // differ in just their last bits. The last is the one to try first.
-fn choices_for(shape: Shape, rows: [Row], places: Places, index: Size) -> List<Found> {
+fn choices_for(shape: Shape, rows: [Row], positions: RowsByPosition, index: Size) -> List<Found> {
   var point = rows[index].point, choices = List<Found>()
-  for _, partner in places.get(y_and_z(point)) else panic("every row's y and z are listed") {
+  for _, partner in positions.get(y_and_z(point)) else panic("every row's y and z are listed") {
     point.coordinates[0] = rows[partner].point.coordinates[1]
-    if not point.coordinates.sum().is_near(1.0, sum_tolerance) { continue }
+    if not point.coordinates.sum().is_near(1.0, coordinate_sum_tolerance) { continue }
     group = Group.through(shape, point)
-    sources = rows_of(group, rows, places) else continue
+    sources = rows_of(group, rows, positions) else continue
     if sources.has(index) { choices.push(Found { group, sources }) }
   }
 
@@ -60,12 +60,12 @@ fn choices_for(shape: Shape, rows: [Row], places: Places, index: Size) -> List<F
 
 // Returns groups that have each of the cluster's rows exactly once, if any do.
 fn cover(shape: Shape, rows: [Row], cluster: [Size], edit is_free: [Bool]) -> List<Found>? {
-  places = places_of(rows, cluster)
+  positions = rows_by_position(rows, cluster)
 
   // Beside each group that's been chosen are the other choices for its first row.
   var chosen = List<(Found, List<Found>)>()
   while cluster.first_where(index => is_free[index]) is some(index) {
-    var choices = choices_for(shape, rows, places, index)
+    var choices = choices_for(shape, rows, positions, index)
     choices.retain(choice => choice.sources.all(source => is_free[source]))
     while choices.is_empty() {
       (undone, others) = try chosen.pop()

@@ -1,5 +1,5 @@
 // Finds the symmetric groups that the rows of a given rule make up.
-import ./clusters
+import ./clustering
 import ./exact_groups { Found }
 import ./reading { Row }
 import ./refusal { Refusal }
@@ -59,26 +59,28 @@ fn group_of(shape: Shape, rows: [Row], members: [Size]) -> Found {
   Found { group: Group.through(shape, point), sources }
 }
 
-// Groups the rows, counting numbers that are close as equal.
+// Groups the rows, counting numbers that are close as equal. A row leaves its cluster once it's in
+// a group.
 fn close_groups(
   shape: Shape,
   rows: [Row],
   sorted_places: [Coordinates],
-  take ungrouped: List<List<Size>>,
+  take clusters: List<List<Size>>,
 ) -> List<Found> {
   var cluster_of = List.filled(rows.size, 0)
-  for number, cluster in ungrouped {
+  for number, cluster in clusters {
     for index in cluster { cluster_of[index] = number }
   }
 
   // The rows are taken in order, so that the first fault is the one that's named.
   var found = List<Found>()
   for first in 0..rows.size {
-    edit left = ungrouped[cluster_of[first]]
-    if left.first() != first { continue }
-    members = left.filter(index => gap(sorted_places[index], sorted_places[first]) <= closeness)
+    edit ungrouped = clusters[cluster_of[first]]
+    if ungrouped.first() != first { continue }
+    members =
+      ungrouped.filter(index => gap(sorted_places[index], sorted_places[first]) <= closeness)
     found.push(group_of(shape, rows, members))
-    left.retain(index => not members.has(index))
+    ungrouped.retain(index => not members.has(index))
   }
 
   found
@@ -91,8 +93,8 @@ fn groups_in(shape: Shape, rows: [Row]) -> List<Found> {
     place
   })
 
-  alike = clusters.of(sorted_places, closeness)
-  exact_groups.find(shape, rows, alike) else close_groups(shape, rows, sorted_places, alike)
+  clusters = clustering.clusters_of(sorted_places, closeness)
+  exact_groups.find(shape, rows, clusters) else close_groups(shape, rows, sorted_places, clusters)
 }
 
 // The groups are in the order of their first rows.

@@ -8,7 +8,7 @@ import ./shapes { Point, Shape }
 pub const rounding = 1e-15
 
 // How far the weights' sum may be from what it should be, as a share of that.
-const sum_tolerance = 1e-3
+const weight_sum_tolerance = 1e-3
 
 const separators = ascii_set(" \t,")
 
@@ -88,7 +88,7 @@ fn is_inside(shape: Shape, margin: Margin, point: Point) -> Bool {
 fn weight_scale(shape: Shape, rows: [Row]) -> F64 {
   sum = math.sum_of(rows, row => row.point.weight)
   for scale in [1.0, F64(shape.per_cube)] {
-    if (scale * sum).is_near(1.0, sum_tolerance + rounding) { return scale }
+    if (scale * sum).is_near(1.0, weight_sum_tolerance + rounding) { return scale }
   }
 
   fail Refusal.wrong_sum(sum, shape)

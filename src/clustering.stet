@@ -8,7 +8,7 @@ const factors = [1.0, 0.7548776662466927, 0.5698402909980532, 0.4301597090019468
 
 // Returns each place's index, in exactly one list and in order. Two places are in the same list if
 // they're within `closeness` in every coordinate, and others may be too.
-pub fn of(places: [Coordinates], closeness: F64) -> List<List<Size>> {
+pub fn clusters_of(places: [Coordinates], closeness: F64) -> List<List<Size>> {
   var keyed = List.filled_by(places.size, index => (math.dot(places[index], factors), index))
   keyed.sort_by(entry => entry.0)
 

@@ -4,7 +4,7 @@ test "each place is in one cluster, with every place that's close to it" (steps:
     for corner, step in steps[index] { place[corner] += 0.5e-7 * F64(step % 8) }
   }
 
-  found = of(places, 1.001e-7)
+  found = clusters_of(places, 1.001e-7)
   expect found.flat_map(cluster => copy cluster).sorted()
     == List.filled_by(places.size, index => index)
   for cluster in found {
