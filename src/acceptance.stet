@@ -155,7 +155,6 @@ fn is_well_inside(shape: Shape, margin: Margin, at: Coordinates) -> Bool {
     and (at[0] + at[1] + at[2] + at[3] - 1.0).abs() <= 1e-15
 }
 
-// Only x, y and z are compared, since the first coordinate isn't printed with a point.
 fn are_distinct(points: [Point]) -> Bool {
   claim if result and every point in points {
     point.coordinates[1] > 0.0 and point.coordinates[2] > 0.0 and point.coordinates[3] >= 0.0
@@ -163,12 +162,7 @@ fn are_distinct(points: [Point]) -> Bool {
     have_different_places(points)
   }
 
-  places = points.map(point => {
-    at = point.coordinates
-    (at[1].bits(), at[2].bits(), at[3].abs().bits())
-  })
-
-  Set.of(places).size == points.size
+  Set.of(points.map(point => point.position_bits())).size == points.size
 }
 
 pub type Flaw = wrong_shape | weight_not_positive | not_inside | repeated_point | inexact

@@ -3,7 +3,7 @@
 // A row lacks its first coordinate, and 1 - x - y - z would round. But swapping the first two
 // corners carries the row to one with the same y and z, whose x is just that coordinate.
 import ./reading { Row }
-import ./shapes { Group, Point, Shape }
+import ./shapes { Group, Shape }
 
 // A little more than the standard allows, so that the order of adding them up doesn't matter.
 const coordinate_sum_tolerance = 2e-15
@@ -14,16 +14,12 @@ pub data Found { group: Group, sources: List<Size> }
 // The rows' indexes, by the bits of their y and z, and then of their x.
 type RowsByPosition = Map<(u64, u64), Map<u64, Size>>
 
-fn y_and_z(point: Point) -> (u64, u64) {
-  (point.coordinates[2].bits(), point.coordinates[3].bits())
-}
-
 // Of two rows at one place, only the later is kept. So the other is left without a group.
 fn rows_by_position(rows: [Row], cluster: [Size]) -> RowsByPosition {
   var positions = RowsByPosition()
   for index in cluster {
-    point = rows[index].point
-    positions.get_or_insert(y_and_z(point), Map()).put(point.coordinates[1].bits(), index)
+    bits = rows[index].point.position_bits()
+    positions.get_or_insert((bits.y, bits.z), Map()).put(bits.x, index)
   }
 
   positions
@@ -33,7 +29,8 @@ fn rows_by_position(rows: [Row], cluster: [Size]) -> RowsByPosition {
 fn rows_of(group: Group, rows: [Row], positions: RowsByPosition) -> List<Size>? {
   var sources = List<Size>()
   for point in group.points() {
-    source = try (try positions.get(y_and_z(point))).get(point.coordinates[1].bits())
+    bits = point.position_bits()
+    source = try (try positions.get((bits.y, bits.z))).get(bits.x)
     if rows[source].point.weight != point.weight { return none }
     sources.push(source)
   }
@@ -45,7 +42,8 @@ fn rows_of(group: Group, rows: [Row], positions: RowsByPosition) -> List<Size>? 
 // differ in just their last bits. The last is the one to try first.
 fn choices_for(shape: Shape, rows: [Row], positions: RowsByPosition, index: Size) -> List<Found> {
   var point = rows[index].point, choices = List<Found>()
-  for _, partner in positions.get(y_and_z(point)) else panic("every row's y and z are listed") {
+  bits = point.position_bits()
+  for _, partner in positions.get((bits.y, bits.z)) else panic("every row's y and z are listed") {
     point.coordinates[0] = rows[partner].point.coordinates[1]
     if not point.coordinates.sum().is_near(1.0, coordinate_sum_tolerance) { continue }
     group = Group.through(shape, point)

@@ -87,12 +87,7 @@ fn close_groups(
 }
 
 fn groups_in(shape: Shape, rows: [Row]) -> List<Found> {
-  sorted_places = rows.map(row => {
-    var place = row.point.coordinates
-    place.sort_by(value => value)
-    place
-  })
-
+  sorted_places = rows.map(row => shapes.sorted(row.point.coordinates))
   clusters = clustering.clusters_of(sorted_places, closeness)
   exact_groups.find(shape, rows, clusters) else close_groups(shape, rows, sorted_places, clusters)
 }

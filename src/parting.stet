@@ -1,5 +1,5 @@
 // Moves groups by a few bits, to part the points that solving has rounded to one place.
-import ./shapes { Group, Kind }
+import ./shapes { Group, Kind, PositionBits }
 
 // This is the gap between the doubles just under 1, so it moves any coordinate.
 const step = F64.epsilon() / 2.0
@@ -7,14 +7,8 @@ const step = F64.epsilon() / 2.0
 // A group that had to move further than this many steps would spoil the rule.
 const most_steps = 1000
 
-// The bits of a point's x, y and z.
-type Place = (u64, u64, u64)
-
-fn places_of(group: Group) -> List<Place> {
-  group.points().map(point => {
-    at = point.coordinates
-    (at[1].bits(), at[2].bits(), at[3].bits())
-  })
+fn positions_of(group: Group) -> List<PositionBits> {
+  group.points().map(point => point.position_bits())
 }
 
 // Raises each value by a different amount, at the cost of the largest. So the coordinates still add
@@ -44,13 +38,14 @@ fn nudged(take group: Group, steps: Size) -> Group {
 
 // Returns the group with the least nudge that gives each of its points a place of its own. If none
 // does, the standard will refuse it.
-fn clear_of(taken: Set<Place>, group: Group) -> Group {
+fn clear_of(taken: Set<PositionBits>, group: Group) -> Group {
   claim result.kind == group.kind
 
   for steps in 0..=most_steps {
     moved = nudged(group, steps)
-    places = places_of(moved)
-    if Set.of(places).size == places.size and not places.any(place => taken.has(place)) {
+    positions = positions_of(moved)
+    if Set.of(positions).size == positions.size
+        and not positions.any(position => taken.has(position)) {
       return moved
     }
   }
@@ -63,12 +58,12 @@ fn clear_of(taken: Set<Place>, group: Group) -> Group {
 pub fn parted(take groups: List<Group>) -> List<Group> {
   claim shapes.kinds_of(result) == shapes.kinds_of(old groups)
 
-  var taken = Set<Place>()
+  var taken = Set<PositionBits>()
   for kind in Kind.all {  // The centroid is first, since it has the least room to move.
     for edit group in groups {
       if group.kind != kind { continue }
       group = clear_of(taken, group)
-      taken.extend(places_of(group))
+      taken.extend(positions_of(group))
     }
   }
 

@@ -15,7 +15,7 @@ import ./symmetric { Symmetric }
 const last_bits = 1e-14
 
 fn are_alike(a: Group, b: Group) -> Bool {
-  (first, second) = (a.coordinates().sorted_by(v => v), b.coordinates().sorted_by(v => v))
+  (first, second) = (shapes.sorted(a.coordinates()), shapes.sorted(b.coordinates()))
   [0, 1, 2, 3].all(at => first[at].is_near(second[at], last_bits))
 }
 

@@ -23,6 +23,12 @@ pub fn Shape.fewest_points(self, degree: Degree) -> Size {
 // Barycentric coordinates, one for each corner. In a triangle, the fourth is 0.
 pub type Coordinates = [F64; 4]
 
+// Returns the coordinates from the smallest up, which is the same for all of a group's points.
+pub fn sorted(take coordinates: Coordinates) -> Coordinates {
+  coordinates.sort_by(value => value)
+  coordinates
+}
+
 // A kind of group is named for how often its coordinates repeat, so s211 is (a, a, b, c). The
 // pattern says which of a group's values each coordinate takes, and `size` is how many different
 // orders it has.
@@ -75,6 +81,19 @@ pub data Point { coordinates: Coordinates, weight: F64 }
 
 // Returns x, y and perhaps z, in the shape whose corners are the origin and the unit vectors.
 pub fn Point.position(self, shape: Shape) -> [F64] { @coordinates[1..shape.corners] }
+
+// A position as the key of a Map or a Set, which a float can't be.
+pub data PositionBits { x: u64, y: u64, z: u64 }
+
+// The first coordinate is left out, since it isn't printed with a point. A triangle's z has the
+// same bits whether it's 0 or -0.
+pub fn Point.position_bits(self) -> PositionBits {
+  PositionBits {
+    x: @coordinates[1].bits(),
+    y: @coordinates[2].bits(),
+    z: @coordinates[3].abs().bits(),
+  }
+}
 
 // The points that the shape's symmetries carry into each other. They share one weight, which is
 // each point's and not their total. Only the first `kind.value_count` values are used.

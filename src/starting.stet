@@ -41,8 +41,7 @@ fn kinds_to_try(shape: Shape, basis: Symmetric, failures: Size) -> List<Kind> {
 // Returns a place that's the same for all of a group's points. The square roots stretch the region
 // near the boundary, where a rule's points have to be denser.
 fn landmark(group: Group) -> [F64; 4] {
-  var place = group.coordinates()
-  place.sort_by(value => value)
+  var place = shapes.sorted(group.coordinates())
   for edit value in place { value = value.sqrt() }
   place
 }
