@@ -24,7 +24,7 @@ pub type Standard {
   claim identical(@monomials, Monomials(@shape, @degree))
   claim identical(@orthonormal, Orthonormal(@shape, @degree))
 
-pub fn Standard.new(shape: Shape, degree: Degree, margin: Margin = default_margin) -> Standard {
+pub fn Standard.new(shape: Shape, degree: Degree, margin: Margin) -> Standard {
   Standard {
     shape,
     degree,

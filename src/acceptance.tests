@@ -1,4 +1,4 @@
-import ./helpers { on_medians }
+import ./helpers { default_standard, on_medians }
 import ./published
 
 fn centroid(weight: F64) -> Group {
@@ -7,26 +7,26 @@ fn centroid(weight: F64) -> Group {
 
 test "a published rule is accepted at its degree, and not at the next" {
   (shape, size) = each((Shape.triangle, 7), (Shape.tetrahedron, 14))
-  expect Standard(shape, 5).accept(published.of_degree_5(shape)).points.size == size
-  expect Standard(shape, 6).accept(published.of_degree_5(shape)) fails :inexact
+  expect default_standard(shape, 5).accept(published.of_degree_5(shape)).points.size == size
+  expect default_standard(shape, 6).accept(published.of_degree_5(shape)) fails :inexact
 }
 
 test "a weight that's off in its tenth digit is refused" {
   var groups = published.radon()
   groups[1].weight *= 1.0 + 1e-10
-  expect Standard(:triangle, 5).accept(groups) fails :inexact
+  expect default_standard(:triangle, 5).accept(groups) fails :inexact
 }
 
 test "an exact rule is refused if a weight isn't positive" {
   strang_and_fix = [centroid(-27.0 / 48.0), on_medians(0.2, 25.0 / 48.0)]
-  expect Standard(:triangle, 3).accept(strang_and_fix) fails :weight_not_positive
-  expect Standard(:triangle, 2)
+  expect default_standard(:triangle, 3).accept(strang_and_fix) fails :weight_not_positive
+  expect default_standard(:triangle, 2)
     .accept([centroid(0.0), on_medians(1.0 / 6.0, 1.0 / 3.0)]) fails :weight_not_positive
 }
 
 test "an exact rule is refused if a point is on the boundary, outside it or too near it" {
   a = each(0.5, 0.0, 0.6, -0.1, 1e-10, 0.5 - 1e-10)
-  expect Standard(:triangle, 1).accept([on_medians(a, 1.0 / 3.0)]) fails :not_inside
+  expect default_standard(:triangle, 1).accept([on_medians(a, 1.0 / 3.0)]) fails :not_inside
 }
 
 test "a point may be as near a face as the margin, and no nearer" {
@@ -38,7 +38,7 @@ test "a point may be as near a face as the margin, and no nearer" {
     weight: 1.0 / F64(kind.size),
   }
 
-  standard = Standard(kind.shape, 1)
+  standard = default_standard(kind.shape, 1)
   if near == 1e-9 {
     expect standard.accept([group]) succeeds
   } else {
@@ -74,11 +74,11 @@ test "no margin lets a point lie on a face, or round onto one" {
 
 test "coordinates have to add up to 1" {
   group = Group { kind: :s3, values: [0.3, 0.0, 0.0, 0.0], weight: 1.0 }
-  expect Standard(:triangle, 0).accept([group]) fails :not_inside
+  expect default_standard(:triangle, 0).accept([group]) fails :not_inside
 }
 
 test "no point may be counted twice" {
-  standard = Standard(:triangle, 1)
+  standard = default_standard(:triangle, 1)
   expect standard.accept([centroid(0.5), centroid(0.5)]) fails :repeated_point
   collapsed = Group { kind: :s111, values: [0.25, 0.25, 0.5, 0.0], weight: 1.0 / 6.0 }
   expect standard.accept([collapsed]) fails :repeated_point
@@ -87,11 +87,11 @@ test "no point may be counted twice" {
 test "two points with the same x and y are one point, even if their first coordinates differ" {
   (third, just_above) = (1.0 / 3.0, F64.from_bits((1.0 / 3.0).bits() + 1))
   beside = Group { kind: :s21, values: [third, just_above, 0.0, 0.0], weight: 1.0 / 6.0 }
-  expect Standard(:triangle, 1).accept([beside, centroid(0.5)]) fails :repeated_point
+  expect default_standard(:triangle, 1).accept([beside, centroid(0.5)]) fails :repeated_point
 }
 
 test "an empty rule, another shape's rule and numbers that aren't finite are refused" {
-  standard = Standard(:triangle, 1)
+  standard = default_standard(:triangle, 1)
   expect standard.accept([]) fails :inexact
   expect standard.accept(published.walkington()) fails :wrong_shape
   expect standard.accept([centroid(F64.nan())]) fails :weight_not_positive
@@ -104,8 +104,8 @@ test "a rule's clearance is its smallest coordinate, whichever of a group's valu
     each([0.1, 0.2, 0.3, 0.4], [0.2, 0.1, 0.3, 0.4], [0.2, 0.3, 0.1, 0.4], [0.2, 0.3, 0.4, 0.1])
   middle = Group { kind: :s4, values: [0.25, 0.0, 0.0, 0.0], weight: 0.25 }
   outer = Group { kind: :s1111, values, weight: 0.75 / 24.0 }
-  expect Standard(:tetrahedron, 1).accept([middle, outer]).clearance() == 0.1
-  expect Standard(:triangle, 1).accept([on_medians(0.375, 1.0 / 3.0)]).clearance() == 0.25
+  expect default_standard(:tetrahedron, 1).accept([middle, outer]).clearance() == 0.1
+  expect default_standard(:triangle, 1).accept([on_medians(0.375, 1.0 / 3.0)]).clearance() == 0.25
 }
 
 test "a rule's error is the largest of either sort" {
@@ -114,7 +114,7 @@ test "a rule's error is the largest of either sort" {
   (heavy, is_orthonormal_larger) = each((0, true), (1, false))
   var groups = published.radon()
   groups[heavy].weight += 1e-14
-  rule = Standard(:triangle, 5).accept(groups)
+  rule = default_standard(:triangle, 5).accept(groups)
   (monomial, orthonormal) = (rule.monomial_errors.max() else 0.0, rule.orthonormal_errors[5])
   expect (orthonormal > monomial) == is_orthonormal_larger
   expect rule.error() == max(monomial, orthonormal)

@@ -1,11 +1,11 @@
-import ./acceptance { Standard }
+import ./helpers { default_standard }
 import ./shapes { Group, Shape }
 
 fn crowded_among(shape: Shape, places: [Coordinates]) -> Size? {
   var groups = places.map(coordinates => Group.through(shape, Point { coordinates, weight: 1.0 }))
   points = F64(shapes.points_of(groups).size)
   for edit group in groups { group.weight /= points }
-  first_crowded_group(Standard(shape, 1).accept(groups))
+  first_crowded_group(default_standard(shape, 1).accept(groups))
 }
 
 test "of two groups whose points all but coincide, the earlier is named" {

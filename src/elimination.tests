@@ -1,5 +1,6 @@
 import random
-import ./helpers { on_medians }
+import ./acceptance { default_margin }
+import ./helpers { default_standard, on_medians }
 import ./orthonormal { Orthonormal }
 import ./published
 import ./shapes { Shape }
@@ -8,9 +9,9 @@ import ./starting
 type SmallDegree = Int where 0 <= it <= 5
 
 test "a spare group is removed, and the published rule is what's left" {
-  (standard, basis) = (Standard(:triangle, 5), Symmetric(:triangle, 5))
+  (standard, basis) = (default_standard(:triangle, 5), Symmetric(:triangle, 5))
   spare = Group { kind: :s111, values: [0.2, 0.3, 0.5, 0.0], weight: 0.001 }
-  start = standard.accept(solver.solve(basis, [spare] + published.radon()))
+  start = standard.accept(solver.solve(basis, [spare] + published.radon(), default_margin))
   done = eliminate(standard, basis, start, :attempt)
   expect done.removals.map(removal => (removal.group.kind, removal.refused, removal.points_left))
     == [(:s111, 0, 7)]
@@ -21,14 +22,14 @@ test "a spare group is removed, and the published rule is what's left" {
 
 test "a rule that needs all of its groups is left as it was" {
   shape = each(Shape.all)
-  standard = Standard(shape, 5)
+  standard = default_standard(shape, 5)
   start = standard.accept(published.of_degree_5(shape))
   done = eliminate(standard, Symmetric(shape, 5), start, :attempt)
   expect done.removals.is_empty() and done.rule == start
 }
 
 test "a removal that the solver thinks is fine doesn't stand if a polynomial fails" {
-  standard = Standard(:triangle, 5)
+  standard = default_standard(:triangle, 5)
   start = standard.accept(published.radon())
   expect eliminate(standard, Symmetric(:triangle, 2), start, :attempt).rule == start
 }

@@ -1,6 +1,7 @@
 import random
+import ./acceptance { default_margin }
 import ./elimination
-import ./helpers { exact_places, inexact_groups, typed, typed_exactly }
+import ./helpers { default_standard, exact_places, inexact_groups, typed, typed_exactly }
 import ./published
 import ./reading
 import ./shapes { Degree, Shape }
@@ -9,7 +10,7 @@ fn start_from(
   shape: Shape,
   degree: Degree,
   contents: Str,
-  margin: acceptance.Margin = 1e-9,
+  margin: acceptance.Margin = default_margin,
 ) -> Start {
   table = Table(shape, reading.rows_in(shape, contents, margin))
   start(Standard(shape, degree, margin), Symmetric(shape, degree), table)
@@ -138,8 +139,9 @@ test "no group is kept for the sake of another's last bits" (shape: Shape, seed:
   }
 
   contents = blurred(shape, groups, 1.0, edit rng)
-  given = Table(shape, reading.rows_in(shape, contents)).groups
+  given = Table(shape, reading.rows_in(shape, contents, default_margin)).groups
   start = start_from(shape, 1, contents).rule
-  done = elimination.eliminate(Standard(shape, 1), Symmetric(shape, 1), start, :given(given))
+  done =
+    elimination.eliminate(default_standard(shape, 1), Symmetric(shape, 1), start, :given(given))
   expect done.rule.groups.size == 1
 }

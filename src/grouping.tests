@@ -1,7 +1,10 @@
 import random
+import ./acceptance { default_margin }
 import ./helpers { typed, typed_exactly }
 
-fn table_of(shape: Shape, contents: Str) -> Table { Table(shape, reading.rows_in(shape, contents)) }
+fn table_of(shape: Shape, contents: Str) -> Table {
+  Table(shape, reading.rows_in(shape, contents, default_margin))
+}
 
 // Returns a group of each kind, with weights that add up to 1, and no two numbers close.
 fn spread_out(shape: Shape) -> List<Group> {

@@ -1,11 +1,16 @@
 // What the tests of several modules share.
 import printf
 import random
-import ./shapes { Group, Point, Shape }
+import ./acceptance { Standard, default_margin }
+import ./shapes { Degree, Group, Point, Shape }
 import ./symmetric
 
 // With this many places, any number from 1e-14 up reads back as itself.
 pub const exact_places = 30
+
+pub fn default_standard(shape: Shape, degree: Degree) -> Standard {
+  Standard(shape, degree, default_margin)
+}
 
 // Returns the points as a paper would print them, a row to a line.
 pub fn typed(shape: Shape, points: [Point], places: Size) -> Text {

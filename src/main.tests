@@ -7,7 +7,7 @@ pub fn with_tool(scene: fn()) { scenarios.run(main, autostart: false, scene) }
 // Only --margin is known to leave the search without a rule, so this stands in for main.
 fn main_without_a_rule() -> u8 {
   finish(
-    Request { shape: :triangle, degree: 5, attempts: 1, seed: 1 },
+    Request { shape: :triangle, degree: 5, attempts: 1, seed: 1, margin: default_margin },
     none,
     is_margin_chosen: false,
   )

@@ -1,6 +1,6 @@
 // Reads the rows of a given rule, and refuses any that no rule could have.
 import math
-import ./acceptance { Margin, default_margin }
+import ./acceptance { Margin }
 import ./refusal { Refusal }
 import ./shapes { Point, Shape }
 
@@ -95,7 +95,7 @@ fn weight_scale(shape: Shape, rows: [Row]) -> F64 {
 }
 
 // Returns the rows in their order, with weights that add up to about 1.
-pub fn rows_in(shape: Shape, contents: [u8], margin: Margin = default_margin) -> List<Row> {
+pub fn rows_in(shape: Shape, contents: [u8], margin: Margin) -> List<Row> {
   // A row that's under the margin never gets as far as the solver, which would repair it.
   claim if succeeds {
     every row in result { row.keeps(shape, margin) }

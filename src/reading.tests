@@ -1,14 +1,17 @@
+import ./acceptance { default_margin }
 import ./report
 import ./search { Request }
 
+fn rows_of(shape: Shape, contents: [u8]) -> List<Row> { rows_in(shape, contents, default_margin) }
+
 fn weights_in(shape: Shape, contents: Str) -> List<F64> {
-  rows_in(shape, contents).map(row => row.point.weight)
+  rows_of(shape, contents).map(row => row.point.weight)
 }
 
 test "a row is x, y, a tetrahedron's z, and a weight" {
-  expect rows_in(:triangle, "0.125 0.25 1")
+  expect rows_of(:triangle, "0.125 0.25 1")
     == [Row { line: 1, point: Point { coordinates: [0.625, 0.125, 0.25, 0.0], weight: 1.0 } }]
-  expect rows_in(:tetrahedron, "0.125 0.25 0.0625 1")
+  expect rows_of(:tetrahedron, "0.125 0.25 0.0625 1")
     == [Row { line: 1, point: Point { coordinates: [0.5625, 0.125, 0.25, 0.0625], weight: 1.0 } }]
 }
 
@@ -22,21 +25,21 @@ test "separators, exponents, carriage returns and comments change nothing" {
     "0.125 0.25 1# 2 3 # 4",
     "\u{feff}0.125 0.25 1",
   )
-  expect rows_in(:triangle, written) == rows_in(:triangle, "0.125 0.25 1")
+  expect rows_of(:triangle, written) == rows_of(:triangle, "0.125 0.25 1")
 }
 
 test "a comment needn't be UTF-8" {
   latin_1: List<u8> = [0xe9]
-  expect rows_in(:triangle, concat(["0.125 0.25 1 # G", latin_1, "rard"])).size == 1
+  expect rows_of(:triangle, concat(["0.125 0.25 1 # G", latin_1, "rard"])).size == 1
 }
 
 test "skipped lines are counted" {
-  rows = rows_in(:triangle, "# a rule\r\n\r\n0.2 0.2 0.5\r\n \t\n  # more\n0.3 0.3 0.5\n\n")
+  rows = rows_of(:triangle, "# a rule\r\n\r\n0.2 0.2 0.5\r\n \t\n  # more\n0.3 0.3 0.5\n\n")
   expect rows.map(row => row.line) == [3, 6]
 }
 
 test "a file with no rows is refused" {
-  expect rows_in(:triangle, each("", "\n \r\n", "# 0.2 0.2 1")) fails :no_rows
+  expect rows_of(:triangle, each("", "\n \r\n", "# 0.2 0.2 1")) fails :no_rows
 }
 
 test "a row that isn't the right count of finite numbers is named, before any other fault" {
@@ -52,12 +55,12 @@ test "a row that isn't the right count of finite numbers is named, before any ot
     "0.2 1/3 1",
     "0.2 0x1p-2 1",
   )
-  expect rows_in(:triangle, "0.2 0.2 -1\n\n{row}\nend") fails :bad_row(3, :triangle)
+  expect rows_of(:triangle, "0.2 0.2 -1\n\n{row}\nend") fails :bad_row(3, :triangle)
 }
 
 test "the first weight that isn't positive is named" {
   weight = each("0", "-0.0", "-0.5", "1e-999")
-  expect rows_in(:triangle, "0.2 0.2 1\n0.3 0.3 {weight}\n0 0 -1") fails :weight_not_positive(2)
+  expect rows_of(:triangle, "0.2 0.2 1\n0.3 0.3 {weight}\n0 0 -1") fails :weight_not_positive(2)
 }
 
 test "the first point that's under the margin is named, whichever coordinate it is" {
@@ -74,7 +77,7 @@ test "the first point that's under the margin is named, whichever coordinate it 
 }
 
 test "a point that's just at the margin is read" {
-  expect rows_in(:triangle, each("1e-9 1e-9 1", "1e-9 0.999999998 1", "0.999999998 1e-9 1")).size
+  expect rows_of(:triangle, each("1e-9 1e-9 1", "1e-9 0.999999998 1", "0.999999998 1e-9 1")).size
     == 1
 }
 
@@ -112,7 +115,7 @@ test "weights that add up to the area or the volume are scaled, and others are k
   expect weights_in(:triangle, "0.2 0.2 0.4995") == [0.999]
 }
 
-fn refusal_of(shape: Shape, contents: Str, margin: Margin = 1e-9) -> Refusal? {
+fn refusal_of(shape: Shape, contents: Str, margin: Margin = default_margin) -> Refusal? {
   _ = rows_in(shape, contents, margin) catch refusal { return refusal }
   none
 }
@@ -129,7 +132,7 @@ test "a damaged table is refused in one line, or has its rows" (at: u8, damage: 
   whole = "0.2 0.2 0.5 # the first\n0.3 0.3 0.5 # the second".bytes
   cut = Int(at) % whole.size
   damaged = concat([whole[..cut], damage, whole[cut..]])
-  rows = rows_in(:triangle, damaged) catch refusal {
+  rows = rows_of(:triangle, damaged) catch refusal {
     expect refusal.message().lines().size == 1
     return
   }
@@ -140,7 +143,7 @@ test "a damaged table is refused in one line, or has its rows" (at: u8, damage: 
 
 // Returns a report, and the points of its rule.
 fn earlier_report(shape: Shape) -> (Text, List<Point>) {
-  request = Request { shape, degree: 4, attempts: 1, seed: 1 }
+  request = Request { shape, degree: 4, attempts: 1, seed: 1, margin: default_margin }
   outcome = search.run(request) else panic("no rule was found")
   (report.text(request, outcome), outcome.best.rule.points)
 }
@@ -155,7 +158,7 @@ test "of a report, only the Points table is read" {
     printed.replace("\n\n", "\n"),
     copy printed.cut_text("Errors").0,
   )
-  rows = rows_in(shape, contents)
+  rows = rows_of(shape, contents)
   expect rows.map(row => row.point.position(shape) + [row.point.weight])
     == points.map(point => point.position(shape) + [point.weight])
 }
@@ -163,7 +166,7 @@ test "of a report, only the Points table is read" {
 test "a report's lines are counted from its top" {
   printed = earlier_report(:triangle).0
   title = printed.lines().find_where(line => line.starts_with("Points")) else panic("no table")
-  expect rows_in(:triangle, printed)[0].line == title + 3
+  expect rows_of(:triangle, printed)[0].line == title + 3
   expect refusal_of(:tetrahedron, printed) == :bad_row(title + 3, :tetrahedron)
   expect refusal_of(:triangle, printed.replace("\n\nErrors", "\nx y 0.2\n\nErrors"))
     == :bad_row(title + 9, :triangle)
@@ -171,19 +174,19 @@ test "a report's lines are counted from its top" {
 
 test "a row or a second report beside a report isn't passed over" {
   printed = earlier_report(:triangle).0
-  expect rows_in(:triangle, "0.2 0.2 1\n" + printed) fails :bad_row(2, _)
-  expect rows_in(:triangle, printed + printed) fails :wrong_sum(_, _)
+  expect rows_of(:triangle, "0.2 0.2 1\n" + printed) fails :bad_row(2, _)
+  expect rows_of(:triangle, printed + printed) fails :wrong_sum(_, _)
 }
 
 test "a heading of one's own doesn't make a report" {
-  expect rows_in(:triangle, "Points 1\n0.2 0.2 1") fails :bad_row(1, _)
+  expect rows_of(:triangle, "Points 1\n0.2 0.2 1") fails :bad_row(1, _)
 }
 
 test "a row that's been run into the title or the headings isn't skipped with them" {
   rows = "0.2 0.2 0.5\n0.3 0.3 0.5"
-  expect rows_in(:triangle, "Points (the weights" + rows) fails :bad_row(1, _)
-  expect rows_in(:triangle, "Points (the weights add up to 1) " + rows) fails :bad_row(1, _)
-  expect rows_in(:triangle, "Points (the weights add up to 1)\nx y weight " + rows) fails :bad_row(
+  expect rows_of(:triangle, "Points (the weights" + rows) fails :bad_row(1, _)
+  expect rows_of(:triangle, "Points (the weights add up to 1) " + rows) fails :bad_row(1, _)
+  expect rows_of(:triangle, "Points (the weights add up to 1)\nx y weight " + rows) fails :bad_row(
     2,
     _,
   )

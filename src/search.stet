@@ -16,13 +16,7 @@ const default_batch_size = 256
 pub type Attempts = Int where it >= 0
 type BatchSize = Int where it >= 1
 
-pub data Request {
-  shape: Shape,
-  degree: Degree,
-  attempts: Attempts,
-  seed: Int,
-  margin: Margin = acceptance.default_margin,
-}
+pub data Request { shape: Shape, degree: Degree, attempts: Attempts, seed: Int, margin: Margin }
 
 // What became of the given rule, whether or not it won.
 pub data GivenResult { points: Size, adjustment: F64?, ended_with: Size }

@@ -1,7 +1,12 @@
 import random
-import ./helpers { on_medians, typed_exactly }
+import ./acceptance { default_margin }
+import ./helpers { default_standard, on_medians, typed_exactly }
 import ./published
 import ./reading
+
+fn default_request(shape: Shape, degree: Degree, attempts: Attempts, seed: Int) -> Request {
+  Request { shape, degree, attempts, seed, margin: default_margin }
+}
 
 fn outcome_of(request: Request, batch_size: BatchSize = 4) -> Outcome {
   run(request, none, batch_size) else panic("no rule was found")
@@ -12,7 +17,7 @@ test "low degrees reach the smallest sizes that have been published" {
   (shape, sizes) =
     each((Shape.triangle, [1, 1, 3, 6, 6, 7, 12]), (Shape.tetrahedron, [1, 1, 4, 8, 14, 14, 24]))
   degree = each(0..7)
-  outcome = outcome_of(Request { shape, degree, attempts: 4, seed: 1 })
+  outcome = outcome_of(default_request(shape, degree, attempts: 4, seed: 1))
   expect outcome.best.rule.points.size == sizes[degree]
 }
 
@@ -23,20 +28,20 @@ test "the outcome is the best of the attempts, however they're batched" (
   attempts: Few,
   batch_size: Few,
 ) {
-  (standard, basis) = (Standard(:triangle, 7), Symmetric(:triangle, 7))
+  (standard, basis) = (default_standard(:triangle, 7), Symmetric(:triangle, 7))
   each_alone = List.filled_by(attempts, number => {
     attempt(standard, basis, seed, number) else panic("no starting rule")
   })
 
-  outcome = outcome_of(Request { shape: :triangle, degree: 7, attempts, seed }, batch_size)
+  outcome = outcome_of(default_request(:triangle, 7, attempts, seed), batch_size)
   expect outcome.sizes == each_alone.map(done => done.rule.points.size)
   expect outcome.best == each_alone.min_by(done => (done.rule.points.size, -done.rule.clearance()))
 }
 
 test "of the attempts that end alike, the earliest is kept" {
   // Every attempt ends at the centroid, which can only be rounded in a few ways.
-  (standard, basis) = (Standard(:triangle, 1), Symmetric(:triangle, 1))
-  best = outcome_of(Request { shape: :triangle, degree: 1, attempts: 32, seed: 1 }).best
+  (standard, basis) = (default_standard(:triangle, 1), Symmetric(:triangle, 1))
+  best = outcome_of(default_request(:triangle, 1, attempts: 32, seed: 1)).best
   alike = List
     .filled_by(32, number => attempt(standard, basis, 1, number) else panic("no starting rule"))
     .filter(done => done.rule.clearance() == best.rule.clearance())
@@ -45,7 +50,7 @@ test "of the attempts that end alike, the earliest is kept" {
 }
 
 test "fewer points win over a larger clearance, which only settles a tie" {
-  standard = Standard(:triangle, 1)
+  standard = default_standard(:triangle, 1)
   (near, far) =
     (standard.accept([on_medians(0.1, 1.0 / 3.0)]), standard.accept([on_medians(0.2, 1.0 / 3.0)]))
   larger = standard.accept([on_medians(0.25, 1.0 / 6.0), on_medians(0.3, 1.0 / 6.0)])
@@ -54,13 +59,13 @@ test "fewer points win over a larger clearance, which only settles a tie" {
 }
 
 test "another seed starts from another rule" {
-  request = Request { shape: :triangle, degree: 3, attempts: 1, seed: 1 }
+  request = default_request(:triangle, 3, attempts: 1, seed: 1)
   expect outcome_of(request).best.start != outcome_of(Request { ..request, seed: 2 }).best.start
 }
 
 // On the way down, this attempt has a group that the solver pushes toward an edge.
 test "a group near the boundary doesn't keep the others from going" {
-  outcome = outcome_of(Request { shape: :triangle, degree: 15, attempts: 1, seed: 271 })
+  outcome = outcome_of(default_request(:triangle, 15, attempts: 1, seed: 271))
   expect outcome.best.rule.points.size == 49
 }
 
@@ -71,8 +76,7 @@ fn outcome_from(request: Request, groups: [shapes.Group]) -> Outcome {
 }
 
 test "a rule of a higher degree starts the history, and is shrunk" {
-  outcome =
-    outcome_from(Request { shape: :triangle, degree: 2, attempts: 0, seed: 1 }, published.radon())
+  outcome = outcome_from(default_request(:triangle, 2, attempts: 0, seed: 1), published.radon())
   expect outcome.best.start.groups == published.radon() and outcome.sizes.is_empty()
   expect outcome.best.rule.points.size == 3
   expect outcome.given == GivenResult { points: 7, adjustment: none, ended_with: 3 }
@@ -83,7 +87,7 @@ test "a given rule competes with the seed's own attempts, as the earliest" (
   other_seed: Int,
   attempts: Few,
 ) {
-  request = Request { shape: :triangle, degree: 7, attempts, seed }
+  request = default_request(:triangle, 7, attempts, seed)
   groups = outcome_of(Request { ..request, attempts: 1, seed: other_seed }).best.rule.groups
   (own, found) = (outcome_from(Request { ..request, attempts: 0 }, groups), outcome_of(request))
   both = outcome_from(request, groups)
@@ -93,7 +97,7 @@ test "a given rule competes with the seed's own attempts, as the earliest" (
 }
 
 test "a given rule wins a tie with the attempt that found it" {
-  request = Request { shape: :triangle, degree: 6, attempts: 4, seed: 1 }
+  request = default_request(:triangle, 6, attempts: 4, seed: 1)
   found = outcome_of(request).best.rule
   expect outcome_from(request, found.groups).best.start == found
 }

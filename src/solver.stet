@@ -6,7 +6,7 @@
 // standard's margin bounces off it. There are usually more unknowns than equations, and each step
 // is the shortest that would do.
 import math
-import ./acceptance { Margin, default_margin }
+import ./acceptance { Margin }
 import ./matrix { Cholesky, Matrix }
 import ./orthonormal { Jet }
 import ./region { Region }
@@ -130,11 +130,7 @@ fn Fit.improved(self, basis: Symmetric, region: Region, edit damping: F64) -> Fi
 
 // Returns the same groups, as near to exact as it could bring them. That may not be near at all.
 // They have to start within the margin.
-pub fn solve(
-  basis: Symmetric,
-  take groups: List<Group>,
-  margin: Margin = default_margin,
-) -> List<Group> {
+pub fn solve(basis: Symmetric, take groups: List<Group>, margin: Margin) -> List<Group> {
   claim shapes.kinds_of(result) == shapes.kinds_of(old groups)
 
   region = Region(margin)
@@ -161,7 +157,7 @@ pub fn polish(basis: Symmetric, groups: [Group], margin: Margin) -> List<Group> 
 // Returns each group's leverage: the share of a small loss in its weight that the shortest step
 // would put straight back. It's near 0 if other changes can make up for the loss, and 1 if none
 // can.
-pub fn leverages(basis: Symmetric, groups: [Group], margin: Margin = default_margin) -> List<F64> {
+pub fn leverages(basis: Symmetric, groups: [Group], margin: Margin) -> List<F64> {
   claim result.size == groups.size
 
   fit = Fit(basis, copy groups)

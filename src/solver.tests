@@ -1,6 +1,6 @@
 import random
-import ./acceptance { Standard }
-import ./helpers { inexact_groups }
+import ./acceptance { Standard, default_margin }
+import ./helpers { default_standard, inexact_groups }
 import ./published
 import ./shapes { Shape }
 
@@ -32,7 +32,7 @@ test "a published rule is found again after it's disturbed" (seed: u8) {
     group.normalize()
   }
 
-  rule = Standard(shape, 5).accept(solve(Symmetric(shape, 5), groups))
+  rule = default_standard(shape, 5).accept(solve(Symmetric(shape, 5), groups, default_margin))
   for index, group in rule.groups {
     expect group.weight.is_near(expected[index].weight, 1e-14)
     expect group.values[0].is_near(expected[index].values[0], 1e-14)
@@ -40,19 +40,19 @@ test "a published rule is found again after it's disturbed" (seed: u8) {
 }
 
 test "the solver gives up when there's no solution" {
-  solved = solve(Symmetric(:triangle, 8), published.radon())
+  solved = solve(Symmetric(:triangle, 8), published.radon(), default_margin)
   expect solved.map(group => group.kind) == [:s3, :s21, :s21]
-  expect Standard(:triangle, 8).accept(solved) fails :inexact
+  expect default_standard(:triangle, 8).accept(solved) fails :inexact
 }
 
 test "a group that's needed has a leverage of 1, and two that are alike share it" {
   basis = Symmetric(:triangle, 5)
   var groups = published.radon()
-  expect leverages(basis, groups).all(leverage => leverage.is_near(1.0, 1e-4))
+  expect leverages(basis, groups, default_margin).all(leverage => leverage.is_near(1.0, 1e-4))
 
   groups[0].weight /= 2.0
   groups.push(groups[0])
-  shared = leverages(basis, groups)
+  shared = leverages(basis, groups, default_margin)
   expect shared[0].is_near(0.5, 1e-4) and shared[3].is_near(0.5, 1e-4)
 }
 
@@ -71,7 +71,7 @@ test "the solver keeps every group inside the margin, even if it finds no soluti
   near.values[rng.below(near.kind.value_count)] = 1e-8 * near.coordinates().sum()
   near.normalize()
 
-  for group in solve(Symmetric(shape, degree), groups) {
+  for group in solve(Symmetric(shape, degree), groups, default_margin) {
     coordinates = group.coordinates()[..shape.corners]
     expect coordinates.all(value => value >= 1e-9) and coordinates.sum().is_near(1.0, 1e-15)
   }

@@ -1,3 +1,5 @@
+import ./helpers { default_standard }
+
 type SmallDegree = Int where 0 <= it <= 7
 
 test "the starting rule has every kind of group, and unknowns to spare" (
@@ -7,14 +9,15 @@ test "the starting rule has every kind of group, and unknowns to spare" (
 ) {
   basis = Symmetric(shape, degree)
   var rng = random.new(seed)
-  rule = generous_rule(Standard(shape, degree), basis, edit rng) else panic("no starting rule")
+  rule =
+    generous_rule(default_standard(shape, degree), basis, edit rng) else panic("no starting rule")
   expect shape.kinds().all(kind => rule.groups.any(group => group.kind == kind))
   expect rule.groups.sum(group => group.kind.value_count) >= 2 * basis.size()
 }
 
 test "there's no starting rule if the solver can't meet the standard" {
   var rng = random.new(1)
-  expect generous_rule(Standard(:triangle, 9), Symmetric(:triangle, 2), edit rng) is none
+  expect generous_rule(default_standard(:triangle, 9), Symmetric(:triangle, 2), edit rng) is none
 }
 
 // At degree 2, no rule keeps further than 1/6 from a triangle's sides, or 0.1382 from a

@@ -1,6 +1,7 @@
 // The report of a search, which has to show the very rule that was found.
 import printf
 import server/scenarios { run_command }
+import /src/acceptance { default_margin }
 import /src/helpers { factorial }
 import /src/main { with_tool }
 import /src/report
@@ -11,7 +12,7 @@ import ./checks { SmallDegree, number, rows_under, warning_for }
 // Runs the command for each shape, and gives `judge` the report and the search's own outcome.
 fn with_report(judge: fn(Str, Request, Outcome)) {
   (shape, degree) = each((Shape.triangle, 6), (Shape.tetrahedron, 7))
-  request = Request { shape, degree, attempts: 6, seed: 9 }
+  request = Request { shape, degree, attempts: 6, seed: 9, margin: default_margin }
   outcome = search.run(request) else panic("no rule was found")
   with_tool(() => {
     judge(run_command("{shape.name} {degree} --attempts 6 --seed 9").stdout, request, outcome)
@@ -159,7 +160,7 @@ test "each table's headings name its columns in order" with scenarios {
 }
 
 test "an attempt that was left out counts as tried, and not as having reached the size" {
-  request = Request { shape: :triangle, degree: 1, attempts: 2, seed: 1 }
+  request = Request { shape: :triangle, degree: 1, attempts: 2, seed: 1, margin: default_margin }
   outcome = search.run(request) else panic("no rule was found")
   expect report.text(Request { ..request, attempts: 5 }, outcome).lines()[1]
     == "Reached by 2 of 5 attempts, with seed 1."
