@@ -65,6 +65,11 @@ pub type Rule {
   claim every error in @monomial_errors { error <= 1e-12 }
   claim every error in @orthonormal_errors { error <= 1e-12 }
 
+// True if the rule was accepted for the standard's shape, degree and margin.
+pub spec fn Rule.meets(self, standard: Standard) -> Bool {
+  @shape == standard.shape and @degree == standard.degree and @margin == standard.margin
+}
+
 // Every symmetry of the shape carries each point to one of the same weight. Both measures of error
 // skip polynomials on the strength of that.
 pub proof fn rule_is_symmetric(rule: Rule, point: Point, image: Point) {
@@ -168,8 +173,7 @@ fn are_distinct(points: [Point]) -> Bool {
 pub type Flaw = wrong_shape | weight_not_positive | not_inside | repeated_point | inexact
 
 pub fn Standard.accept(self, take groups: List<Group>) -> Rule {
-  claim if succeeds { result.shape == @shape and result.degree == @degree }
-  claim if succeeds { result.margin == @margin }
+  claim if succeeds { result.meets(self) }
   claim if succeeds { identical(result.groups, old groups) }
 
   // Each test asks for what's good, so that a NaN fails it.

@@ -85,9 +85,7 @@ fn without(standard: Standard, basis: Symmetric, rule: Rule, index: Size, effort
   require index < rule.groups.size
 
   claim if result is some(smaller) {
-    smaller.shape == standard.shape
-      and smaller.degree == standard.degree
-      and smaller.margin == standard.margin
+    smaller.meets(standard)
       and shapes.kinds_of(smaller.groups)
         == shapes.kinds_of(rule.groups[..index] + rule.groups[index + 1..])
       and smaller.points.size == rule.points.size - rule.groups[index].kind.size
@@ -114,8 +112,7 @@ fn without(standard: Standard, basis: Symmetric, rule: Rule, index: Size, effort
 
 // Removes the least useful group that the rule can do without. Returns false if there's none.
 fn Elimination.remove_one(edit self, standard: Standard, basis: Symmetric, origin: Origin) -> Bool {
-  proved require standard.shape == @start.shape and standard.degree == @start.degree
-  proved require standard.margin == @start.margin
+  proved require @start.meets(standard)
 
   claim identical(@start, old @start)
   claim if result {
@@ -153,8 +150,7 @@ fn Elimination.remove_one(edit self, standard: Standard, basis: Symmetric, origi
 
 // Removes groups until every removal is refused.
 pub fn eliminate(standard: Standard, basis: Symmetric, start: Rule, origin: Origin) -> Elimination {
-  proved require standard.shape == start.shape and standard.degree == start.degree
-  proved require standard.margin == start.margin
+  proved require start.meets(standard)
 
   claim identical(result.start, start)
 

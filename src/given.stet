@@ -45,11 +45,7 @@ fn unchanged(standard: Standard, table: Table) -> Rule? {
 }
 
 pub fn start(standard: Standard, basis: Symmetric, table: Table) -> Start {
-  claim if succeeds {
-    result.rule.shape == standard.shape
-      and result.rule.degree == standard.degree
-      and result.rule.margin == standard.margin
-  }
+  claim if succeeds { result.rule.meets(standard) }
 
   // The rule has the table's groups, and a point for each row.
   claim if succeeds {

@@ -12,6 +12,11 @@ const slack = 2e-15
 // its own distance, or two that are pressed against it would round to one, and repeat points.
 const staggered_slack = [slack, 1.5 * slack, 2.0 * slack, 2.5 * slack]
 
+// Values bounce off this multiple of a narrow margin, so that normalizing their group can't take
+// them under the margin itself. Any factor a little over 1 would do, but another would change the
+// reports. Where the margin is so small that this leaves less than `slack`, that's used instead.
+const narrow_headroom = 1.001
+
 // `inset` is the barycentric coordinate of the region's faces, and `least` is the smallest that the
 // solver may leave each of a group's inner values.
 pub type Region { inset: F64, least: [F64; 4] }
@@ -20,7 +25,7 @@ pub type Region { inset: F64, least: [F64; 4] }
 // they just bounce off the margin.
 pub fn Region.new(margin: Margin) -> Region {
   if margin > default_margin { return Region { inset: margin, least: staggered_slack } }
-  Region { inset: 0.0, least: [max(1.001 * margin, margin + slack); 4] }
+  Region { inset: 0.0, least: [max(narrow_headroom * margin, margin + slack); 4] }
 }
 
 // Returns the length of the region's edges, as a share of the shape's.

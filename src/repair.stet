@@ -49,10 +49,7 @@ pub fn rule_from(
   proved require shapes.kinds_of(solved) == shapes.kinds_of(groups)
 
   claim if result is some(rule) {
-    rule.shape == standard.shape
-      and rule.degree == standard.degree
-      and rule.margin == standard.margin
-      and shapes.kinds_of(rule.groups) == shapes.kinds_of(groups)
+    rule.meets(standard) and shapes.kinds_of(rule.groups) == shapes.kinds_of(groups)
   }
 
   if accept_parted(standard, solved) is some(rule) { return rule }

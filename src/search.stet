@@ -33,11 +33,7 @@ pub type Outcome {
 
 // Each attempt has its own random numbers, so the number of cores changes nothing.
 fn attempt(standard: Standard, basis: Symmetric, seed: Int, number: Int) -> Elimination? {
-  claim if result is some(done) {
-    done.rule.shape == standard.shape
-      and done.rule.degree == standard.degree
-      and done.rule.margin == standard.margin
-  }
+  claim if result is some(done) { done.rule.meets(standard) }
 
   // It's left out only for want of a starting rule.
   claim if result is none { starting.generous_rule returned none }

@@ -85,11 +85,7 @@ fn guess_weights(edit groups: [Group], basis: Symmetric) {
 
 // Returns none if no try could be solved to the standard.
 pub fn generous_rule(standard: Standard, basis: Symmetric, edit rng: random.Rng) -> Rule? {
-  claim if result is some(rule) {
-    rule.shape == standard.shape
-      and rule.degree == standard.degree
-      and rule.margin == standard.margin
-  }
+  claim if result is some(rule) { rule.meets(standard) }
 
   // Each try is sized for the failures so far, and it gives up only after six were refused.
   claim before kinds_to_try(_, _, so_far) { so_far == solver.solve.calls.size }
