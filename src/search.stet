@@ -43,6 +43,12 @@ fn attempt(standard: Standard, basis: Symmetric, seed: Int, number: Int) -> Elim
   elimination.eliminate(standard, basis, start, :attempt)
 }
 
+fn refuse_if_too_small(request: Request, table: Table) {
+  if table.rows.size < request.shape.fewest_points(request.degree) {
+    fail Refusal.unsolved(request.degree)
+  }
+}
+
 // Returns the outcome of the given rule alone, before any attempt.
 fn from_table(standard: Standard, basis: Symmetric, table: Table) -> Outcome {
   given.Start { rule, adjustment } = given.start(standard, basis, table)
@@ -66,10 +72,50 @@ fn Outcome.add(edit self, take done: Elimination) {
   if is_better(done.rule, @best.rule) { @best = done }
 }
 
+// Adds an attempt that found a rule, which starts the outcome if there's none yet.
+fn record(edit outcome: Outcome?, take done: Elimination) {
+  if edit outcome is some(so_far) {
+    so_far.add(done)
+  } else {
+    outcome = Outcome { sizes: [done.rule.points.size], best: done }
+  }
+}
+
 // True if the attempt found no rule, or the outcome has one that's at least as small.
 spec fn accounts_for(outcome: Outcome?, ended: Elimination?) -> Bool {
   done = ended else return true
   outcome is some(kept) and kept.best.rule.points.size <= done.rule.points.size
+}
+
+// Makes the attempts a batch at a time on all the cores, and records them in order.
+fn make_attempts(
+  edit outcome: Outcome?,
+  standard: Standard,
+  basis: Symmetric,
+  request: Request,
+  batch_size: BatchSize,
+) {
+  claim every number in 0..request.attempts {
+    accounts_for(outcome, attempt(standard, basis, request.seed, number))
+  }
+
+  for first in 0..request.attempts by batch_size {
+    invariant every number in 0..first {
+      accounts_for(outcome, attempt(standard, basis, request.seed, number))
+    }
+
+    batch = parallel.filled_by(min(batch_size, request.attempts - first), offset => {
+      attempt(standard, basis, request.seed, first + offset)
+    })
+
+    for at, ended in take batch {
+      invariant every number in 0..first + at {
+        accounts_for(outcome, attempt(standard, basis, request.seed, number))
+      }
+
+      record(edit outcome, take ended else continue)
+    }
+  }
 }
 
 // True if no rule of this degree has so few points.
@@ -135,36 +181,12 @@ pub fn run(
     }
   }
 
-  if table is some(typed) and typed.rows.size < request.shape.fewest_points(request.degree) {
-    fail Refusal.unsolved(request.degree)
-  }
+  if table is some(typed) { refuse_if_too_small(request, typed) }
 
   standard = Standard(request.shape, request.degree, request.margin)
   basis = Symmetric(request.shape, request.degree)
   var outcome: Outcome? = none
   if table is some(typed) { outcome = from_table(standard, basis, typed) }
-  for first in 0..request.attempts by batch_size {
-    invariant every number in 0..first {
-      accounts_for(outcome, attempt(standard, basis, request.seed, number))
-    }
-
-    batch = parallel.filled_by(min(batch_size, request.attempts - first), offset => {
-      attempt(standard, basis, request.seed, first + offset)
-    })
-
-    for at, ended in take batch {
-      invariant every number in 0..first + at {
-        accounts_for(outcome, attempt(standard, basis, request.seed, number))
-      }
-
-      done = take ended else continue
-      if edit outcome is some(so_far) {
-        so_far.add(done)
-      } else {
-        outcome = Outcome { sizes: [done.rule.points.size], best: done }
-      }
-    }
-  }
-
+  make_attempts(edit outcome, standard, basis, request, batch_size)
   outcome
 }
