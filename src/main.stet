@@ -40,6 +40,26 @@ Options is cli.Cli {
   shape as "SHAPE", degree as "DEGREE", from as "--from FILE", margin as "--margin M"
 }
 
+// Returns the search that the options ask for, with the defaults filled in.
+fn Options.request(self) -> Request {
+  claim result == Request {
+    shape: @shape,
+    degree: @degree,
+    attempts: @attempts else (if @from is none { 64 } else { 0 }),
+    seed: @seed,
+    margin: @margin else 1e-9,
+  }
+
+  usual_attempts = if @from is none { default_attempts } else { 0 }
+  Request {
+    shape: @shape,
+    degree: @degree,
+    attempts: @attempts else usual_attempts,
+    seed: @seed,
+    margin: @margin else default_margin,
+  }
+}
+
 fn read_table(shape: Shape, file: Path?, margin: Margin) -> Table {
   claim if succeeds {
     every row in result.rows { row.keeps(shape, margin) }
@@ -107,13 +127,7 @@ fn main() -> u8 {
 
   claim before search.run(request, table, _) {
     any cli.read<Options>(_, _, _, _, _) returned asked {
-      request == Request {
-        shape: asked.shape,
-        degree: asked.degree,
-        attempts: asked.attempts else (if asked.from is none { 64 } else { 0 }),
-        seed: asked.seed,
-        margin: asked.margin else 1e-9,
-      } and (table is none) == (asked.from is none)
+      request == asked.request() and (table is none) == (asked.from is none)
     }
   }
 
@@ -128,16 +142,14 @@ fn main() -> u8 {
     table is none or any read_table(_, _, _) returned read { identical(table, some(read)) }
   }
 
-  // It prints, and ends with 0, only if it found a rule or the command line asked for help.
+  // It prints only if it found a rule or the command line asked for help, and it ends with 0 only
+  // if it printed.
   claim before io.write_stdout(_) {
     search.run returned some(_)
       or any cli.read<Options>(_, _, _, _, _) failed stop { stop.reason is :help }
   }
 
-  claim if result == 0 {
-    search.run returned some(_)
-      or any cli.read<Options>(_, _, _, _, _) failed stop { stop.reason is :help }
-  }
+  claim if result == 0 { io.write_stdout returned _ }
 
   // If it found a rule, it ends with 0 only if it printed the whole report of it and nothing else.
   claim every search.run(request, _, _) returned found {
@@ -150,19 +162,15 @@ fn main() -> u8 {
 
   // Whatever it prints, it sees for itself whether that was written. The console wouldn't tell it.
   claim Console.line never called and Console.print never called
-  claim if result == 0 { io.write_stdout returned _ }
 
-  Options { shape, degree, attempts, seed, from, margin } = cli.read<Options>(
-    "cubature",
-    prints_help: false,
-  ) catch e {
+  options = cli.read<Options>("cubature", prints_help: false) catch e {
     return if e.reason is :help { print_help(e.help) } else { cli.report(e) }
   }
 
-  margin_in_force = margin else default_margin
+  request = options.request()
   var table: Table? = none
-  if from is some(file) {
-    table = read_table(shape, file.path(), margin_in_force) catch e {
+  if options.from is some(file) {
+    table = read_table(request.shape, file.path(), request.margin) catch e {
       return match e {
         io.Error(reason) => io.report(2, "cubature: {reason}")
         Refusal(reason) => refuse(reason)
@@ -170,15 +178,6 @@ fn main() -> u8 {
     }
   }
 
-  usual_attempts = if from is none { default_attempts } else { 0 }
-  request = Request {
-    shape,
-    degree,
-    attempts: attempts else usual_attempts,
-    seed,
-    margin: margin_in_force,
-  }
-
   found = search.run(request, table) catch reason { return refuse(reason) }
-  finish(request, found, is_margin_chosen: margin is not none)
+  finish(request, found, is_margin_chosen: options.margin is not none)
 }
