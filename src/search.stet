@@ -95,6 +95,12 @@ fn make_attempts(
   request: Request,
   batch_size: BatchSize,
 ) {
+  proved require if outcome is some(so_far) { so_far.best.rule.meets(standard) }
+
+  claim if outcome is some(kept) { kept.best.rule.meets(standard) }
+
+  // What became of a given rule is kept, and no attempt is overlooked.
+  claim identical(outcome?.given, (old outcome)?.given)
   claim every number in 0..request.attempts {
     accounts_for(outcome, attempt(standard, basis, request.seed, number))
   }
